@@ -1,0 +1,87 @@
+#!/usr/bin/env python3
+"""Tests the Python module by itself."""
+
+import datetime
+import pathlib
+import sys
+import unittest
+
+sys.dont_write_bytecode = True
+sys.path.insert(0, str(pathlib.Path(__file__).resolve().parent.parent / "legacy"))
+
+from bulletins import Report, read_totals, write_bulletins
+
+THIRD_WEEK = """\
+WEEKLY DISEASE BULLETIN
+Disease: Measles
+Week: 2026-W03
+Published: 2026-01-22
+
+District   Total  Notes
+Ashford       14  a,b,c
+Brook End     ..
+Carrow         0  d,e
+
+Footnotes
+a  R W01 +3
+b  L W02 4
+c  U -1
+d  L W01 0
+e  N W02
+END
+"""
+
+
+def write(*rows):
+    return write_bulletins("Measles", [Report(2026, *row) for row in rows])
+
+
+class Bulletins(unittest.TestCase):
+    def test_every_footnote_code(self):
+        bulletins = write(
+            (1, "Ashford", 1, 2), (1, "Brook End", 1, 7),
+            (3, "Ashford", 3, 6), (3, "Ashford", 1, 3), (3, "Ashford", 2, 4),
+            (3, "Ashford", None, -1), (3, "Carrow", 1, 0), (3, "Carrow", 3, 0),
+        )
+        self.assertEqual([name for name, _ in bulletins], [f"2026-W0{n}.txt" for n in (1, 2, 3)])
+        self.assertEqual(bulletins[2][1], THIRD_WEEK)
+
+    def test_no_report_is_not_read_as_zero(self):
+        self.assertEqual(read_totals(THIRD_WEEK), {"Ashford": 14, "Brook End": None, "Carrow": 0})
+
+    def test_totals_start_again_each_year(self):
+        reports = [Report(2026, 53, "A", 53, 5), Report(2027, 1, "A", 1, 2)]
+        totals = [read_totals(text) for _, text in write_bulletins("Measles", reports)]
+        self.assertEqual(totals[52:], [{"A": 5}, {"A": 2}])
+
+    def test_marks_go_on_after_z(self):
+        self.assertIn("\nz  N W26\naa  N W27\nab  N W28\n", write((29, "A", 29, 1))[-1][1])
+
+    def test_a_postponed_bulletin_holds_up_the_next(self):
+        bulletins = write((1, "A", 1, 1, datetime.date(2026, 1, 20)), (2, "A", 2, 1))
+        self.assertIn("Published: 2026-01-20", bulletins[1][1])
+
+    def test_impossible_reports_are_refused(self):
+        day = datetime.date(2026, 1, 4)
+        for message, *rows in [
+            ("has no week 54", (54, "A", 1, 1)),
+            ("can't report on week 2", (1, "A", 2, 1)),
+            ("total would be -1", (1, "A", None, -1)),
+            ("total would be 1000000000", (1, "A", 1, 10**9)),
+            ("nine digits", (1, "A", 1, 10**9), (1, "A", None, -1)),
+            ("week 1 would have -1", (1, "A", 1, 1), (2, "A", 2, 5), (2, "A", 1, -2)),
+            ("stray spaces", (1, "A  B", 1, 1)),
+            ("within its week", (1, "A", 1, 1, day)),
+            ("more than one", (1, "A", 1, 1, day), (1, "B", 1, 1, day.replace(day=9))),
+        ]:
+            with self.subTest(message), self.assertRaisesRegex(ValueError, message):
+                write(*rows)
+
+    def test_damaged_bulletins_are_refused(self):
+        for text in ["", THIRD_WEEK.replace("14", "l4"), THIRD_WEEK.replace("Carrow", "Ashford")]:
+            with self.subTest(text), self.assertRaises(ValueError):
+                read_totals(text)
+
+
+if __name__ == "__main__":
+    unittest.main()
