@@ -1,0 +1,186 @@
+// Reads one bulletin, with its footnotes. legacy/bulletins.py describes the layout.
+import time { Date }
+import ./week { Week, WeekNumber }
+
+// A bulletin's numbers have at most nine digits.
+pub type Count = Int where 0 <= it <= 999_999_999
+pub type Amount = Int where -999_999_999 <= it <= 999_999_999
+
+pub type Footnote =
+  | late(WeekNumber, Count)
+  | revised(WeekNumber, Amount)
+  | undated(Amount)
+  | still_missing(WeekNumber)
+
+pub fn Footnote.week(self) -> WeekNumber? {
+  match self {
+    :late(number, _) | :revised(number, _) | :still_missing(number) => number
+    :undated(_) => none
+  }
+}
+
+// A district's total for the year so far, and the footnotes that are marked on it.
+pub data Row { total: Count, footnotes: List<Footnote> = [] }
+
+// A district that's listed as having sent nothing has none for its row.
+pub data Bulletin { disease: Text, week: Week, published: Date, rows: Map<Text, Row?> }
+  where week.sunday < published
+
+pub data Malformed { line: Int, problem: Text }
+
+Malformed is Shown {
+  fn text(self) -> Text { "line {@line}: {@problem}" }
+}
+
+// Reads only the date, so it works on a bulletin that's damaged elsewhere.
+pub fn publication_date(contents: [u8]) -> Date {
+  text = contents.utf8_lossy()
+  parse_date(Lines.of(text).at(3))
+}
+
+pub fn parse(contents: [u8]) -> Bulletin {
+  claim if succeeds { result.published == publication_date(contents) }
+
+  text = contents.utf8_lossy()
+  lines = Lines.of(text)
+  if contents.utf8() is none {
+    line = lines.all.first_where(line => line.text.contains("\u{fffd}"))
+      else panic("lossy decoding marks what's invalid")
+    fail line.malformed("this isn't UTF-8")
+  }
+
+  title = lines.at(0)
+  if title.text != "WEEKLY DISEASE BULLETIN" { fail title.malformed("expected a bulletin's title") }
+  disease = lines.at(1).after("Disease: ")
+  covered = Week.parse(lines.at(2).after("Week: "))
+    else fail lines.at(2).malformed("expected a week such as 2026-W07")
+  published = publication_date(contents)
+  if published <= covered.sunday { fail lines.at(3).malformed("its week hadn't ended by then") }
+  if lines.at(4).columns() != ["District", "Total", "Notes"] {
+    fail lines.at(4).malformed("expected the columns District, Total and Notes")
+  }
+
+  Bulletin { disease, week: covered, published, rows: parse_body(lines, covered.number) }
+}
+
+// A line that isn't blank, without the spaces around it.
+type Line { number: Int, text: Str }
+type Lines { all: List<Line> }
+
+fn Lines.of(text: Str) -> Lines {
+  var all = List<Line>()
+  for index, line in text.trim_prefix("\u{feff}").lines() {
+    trimmed = line.trim_chars(" ")
+    if not trimmed.is_empty() { all.push(Line { number: index + 1, text: trimmed }) }
+  }
+
+  Lines { all }
+}
+
+fn Lines.at(self, index: Int) -> Line { @all.get(index) else fail @cut_short() }
+
+fn Lines.cut_short(self) -> Malformed {
+  Malformed { line: @all.last()?.number else 1, problem: "the bulletin doesn't finish with END" }
+}
+
+fn Line.malformed(self, problem: Str) -> Malformed { Malformed { line: @number, problem } }
+
+fn Line.after(self, label: Str) -> Text {
+  @text.strip_prefix(label) else fail @malformed("expected {label.trim()}")
+}
+
+fn Line.columns(self) -> List<Str> {
+  @text.split_text("  ").map(cell => cell.trim_chars(" ")).filter(cell => not cell.is_empty())
+}
+
+fn parse_date(line: Line) -> Date {
+  Date.parse(line.after("Published: "))
+    else fail line.malformed("expected a date such as 2026-02-19")
+}
+
+type Definition { line: Line, footnote: Footnote, is_used: Bool = false }
+
+fn parse_body(lines: Lines, current: WeekNumber) -> Map<Text, Row?> {
+  body = lines.all[5..]
+  if body.last()?.text != "END" { fail lines.cut_short() }
+  end = body.size - 1
+  divider = body[..end].find_where(line => line.text == "Footnotes")
+    else fail body[end].malformed("expected Footnotes before END")
+
+  var definitions = parse_definitions(body[divider + 1..end], current)
+  var rows = Map<Text, Row?>()
+  for line in body[..divider] {
+    (district, row) = parse_row(line, edit definitions)
+    if rows.has(district) { fail line.malformed("{district} is listed twice") }
+    rows[district] = row
+  }
+
+  // A mark that was lost in copying would turn a correction into new cases.
+  for mark, definition in definitions {
+    if not definition.is_used { fail definition.line.malformed("no row is marked {mark}") }
+  }
+
+  rows
+}
+
+fn parse_definitions(lines: [Line], current: WeekNumber) -> Map<Text, Definition> {
+  var definitions = Map<Text, Definition>()
+  for line in lines {
+    (mark, code) = line.text.cut(' ')
+    if definitions.has(mark) { fail line.malformed("footnote {mark} is given twice") }
+    footnote = parse_footnote(code else "")
+      else fail line.malformed("expected a code such as L W02 4, R W02 +3, U -1 or N W02")
+
+    latest = if footnote is :still_missing(_) { current } else { current - 1 }
+    if footnote.week() is some(number) and number > latest {
+      fail line.malformed("week {number} isn't an earlier week")
+    }
+
+    definitions[mark] = Definition { line, footnote }
+  }
+
+  definitions
+}
+
+fn parse_footnote(code: Str) -> Footnote? {
+  match code.words().list() {
+    ["L", named, cases] => :late(try week.parse_number(named), try parse_count(cases))
+    ["R", named, cases] => :revised(try week.parse_number(named), try parse_amount(cases))
+    ["U", cases] => :undated(try parse_amount(cases))
+    ["N", named] => :still_missing(try week.parse_number(named))
+    else => none
+  }
+}
+
+fn parse_count(text: Str) -> Count? { Count.of(try text.parse_digits(10)) }
+
+// The sign is required, so that a week's new count can't be taken for a change to it.
+fn parse_amount(text: Str) -> Amount? {
+  if text.starts_with("+") or text.starts_with("-") { Amount.of(try text.to_int()) } else { none }
+}
+
+fn parse_row(line: Line, edit definitions: Map<Text, Definition>) -> (Text, Row?) {
+  (district, printed, marks) = match line.columns() {
+    [district, ".."] => return (district, none)
+    [district, printed] => (district, printed, List<Str>())
+    [district, printed, marks] => (district, printed, marks.split(',').list())
+    else => fail line.malformed("expected a district, a total and any marks, two spaces apart")
+  }
+
+  total = parse_count(printed)
+    else fail line.malformed("expected a total of up to nine digits, or .. with no marks")
+
+  var footnotes = List<Footnote>()
+  for mark in marks {
+    edit definition = definitions.get(mark) else fail line.malformed("there's no footnote {mark}")
+    definition.is_used = true
+    footnote = definition.footnote
+    if footnotes.any(other => other.week() == footnote.week()) {
+      fail line.malformed("footnote {mark} covers the same week as another, or is a second U")
+    }
+
+    footnotes.push(footnote)
+  }
+
+  (district, Row { total, footnotes })
+}

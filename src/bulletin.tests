@@ -1,0 +1,85 @@
+const sample = """
+  WEEKLY DISEASE BULLETIN
+  Disease: Measles
+  Week: 2026-W03
+  Published: 2026-01-22
+
+  District   Total  Notes
+  Ashford       14  a,b,c
+  Brook End     ..
+  Carrow         0  d
+
+  Footnotes
+  a  R W01 +3
+  b  L W02 4
+  c  U -1
+  d  N W03
+  END
+  """
+
+test "the heading, the totals and each footnote code are read" {
+  parsed = parse(sample)
+  expect parsed.disease == "Measles"
+  expect "{parsed.week} {parsed.published}" == "2026-W03 2026-01-22"
+  expect parsed.rows.keys() == ["Ashford", "Brook End", "Carrow"]
+  expect parsed.rows["Ashford"]
+    == Row { total: 14, footnotes: [:revised(1, 3), :late(2, 4), :undated(-1)] }
+  expect parsed.rows["Brook End"] is none
+  expect parsed.rows["Carrow"] == Row { total: 0, footnotes: [:still_missing(3)] }
+}
+
+test "a byte-order mark, CR LF and trailing spaces change nothing" {
+  expect parse("\u{feff}" + sample.replace("\n", " \r\n")) == parse(sample)
+}
+
+fn problem_after(original: Str, replacement: Str) -> Text {
+  _ = parse(sample.replace(original, replacement)) catch e { return "{e}" }
+  "accepted"
+}
+
+test "a damaged heading is refused" {
+  expect problem_after("WEEKLY", "DAILY") == "line 1: expected a bulletin's title"
+  expect problem_after(" Measles", "") == "line 2: expected Disease:"
+  expect problem_after("2026-W03", "2025-W53") == "line 3: expected a week such as 2026-W07"
+  expect problem_after("01-22", "02-30") == "line 4: expected a date such as 2026-02-19"
+  expect problem_after("01-22", "01-18") == "line 4: its week hadn't ended by then"
+  expect problem_after("01-22", "01-19") == "accepted"
+  expect problem_after("Total", "Week") == "line 6: expected the columns District, Total and Notes"
+}
+
+test "a damaged row is refused" {
+  expect problem_after("14", each("-14", "1.4", "1000000000", ".."))
+    == "line 7: expected a total of up to nine digits, or .. with no marks"
+  expect problem_after("End     ..", "End")
+    == "line 8: expected a district, a total and any marks, two spaces apart"
+  expect problem_after("Carrow", "Ashford") == "line 9: Ashford is listed twice"
+  expect problem_after("a,b,c", "a,b,z") == "line 7: there's no footnote z"
+  expect problem_after("a,b,c", "a,b,c,a")
+    == "line 7: footnote a covers the same week as another, or is a second U"
+}
+
+test "a damaged footnote is refused" {
+  expect problem_after("a,b,c", "a,c") == "line 13: no row is marked b"
+  expect problem_after("b  L", "a  L") == "line 13: footnote a is given twice"
+  expect problem_after("R W01 +3", each("R W01 3", "L W01 -3", "X W01", "U +1000000000", ""))
+    == "line 12: expected a code such as L W02 4, R W02 +3, U -1 or N W02"
+  expect problem_after("R W01", "R W03") == "line 12: week 3 isn't an earlier week"
+  expect problem_after("N W03", "N W04") == "line 15: week 4 isn't an earlier week"
+  expect problem_after("Footnotes", "") == "line 16: expected Footnotes before END"
+}
+
+test "a bulletin that's cut off anywhere is refused" {
+  for size in 0..sample.size { expect parse(sample.bytes[..size]) fails Malformed { .. } }
+}
+
+test "bytes that aren't UTF-8 are refused, but don't hide the date" {
+  damaged = sample.bytes.replace("Carrow", [0xff])
+  expect parse(damaged) fails Malformed { line: 9, .. }
+  expect Date.of(2026, 1, 22) == publication_date(damaged)
+}
+
+test "no changed byte causes a panic" (position: u16, byte: u8) {
+  var damaged = copy sample.bytes
+  damaged[Int(position) % sample.size] = byte
+  _ = parse(damaged) catch _ { return }
+}

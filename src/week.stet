@@ -1,0 +1,44 @@
+// ISO 8601 weeks, which run from Monday to Sunday.
+import time { Date }
+
+pub type WeekNumber = Int where 1 <= it <= 53
+
+pub type Week {
+  pub readonly year: time.Year,
+  pub readonly number: WeekNumber,
+  pub readonly sunday: Date,
+}
+
+Week is Shown {
+  fn text(self) -> Text { "{@year.zero_pad(4)}-W{@number.zero_pad(2)}" }
+}
+
+// Returns none if the year has no such week.
+pub fn Week.of(year: time.Year, number: WeekNumber) -> Week? {
+  always_in_week_one = try Date.of(year, 1, 4)
+  sunday = try always_in_week_one.monday().plus_days(7 * number - 1)
+  if sunday.iso_week() == (year, number) { Week { year, number, sunday } } else { none }
+}
+
+// Reads a week such as 2026-W07.
+pub fn Week.parse(text: Str) -> Week? {
+  (digits, some(rest)) = text.cut('-') else return none
+  if digits.size != 4 { return none }
+  Week.of(try time.Year.of(try digits.parse_digits(10)), try parse_number(rest))
+}
+
+// Reads a week with no year, such as W07.
+pub fn parse_number(text: Str) -> WeekNumber? {
+  digits = try text.strip_prefix("W")
+  if digits.size != 2 { return none }
+  WeekNumber.of(try digits.parse_digits(10))
+}
+
+expect Week.parse("2026-W01")?.sunday == Date.of(2026, 1, 4)
+expect Week.parse("2026-W53")?.sunday == Date.of(2027, 1, 3)
+expect Week.parse("2027-W01")?.sunday == Date.of(2027, 1, 10)
+expect Week.parse(each("2027-W53", "2026-W00", "2026-W1", "26-W01", "2026-01", "")) is none
+
+test "a week reads back as it prints" (year: time.Year, number: WeekNumber) {
+  if Week.of(year, number) is some(week) { expect Week.parse("{week}") == week }
+}
