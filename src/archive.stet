@@ -1,0 +1,81 @@
+// The bulletins that had been published by some date. Every table is worked out from an Archive
+// alone, so this is the one place where a later bulletin has to be kept out.
+import time { Date }
+import ./bulletin { Bulletin }
+import ./old_module { OldModule }
+
+// With no date, it takes every bulletin. They're kept in the order of their weeks.
+pub type Archive { pub readonly as_of: Date?, pub readonly bulletins: List<Bulletin> }
+  claim if @as_of is some(date) {
+    every held in @bulletins { held.published <= date }
+  }
+
+pub fn Archive.new(as_of: Date?) -> Archive {
+  claim result.as_of == as_of and result.bulletins.is_empty()
+
+  Archive { as_of, bulletins: [] }
+}
+
+// A bulletin that's well formed, but contradicts the old reader or another bulletin.
+pub data Conflict { problem: Text }
+
+Conflict is Shown {
+  fn text(self) -> Text { @problem }
+}
+
+// Adds a bulletin, unless it was published too late.
+pub fn Archive.add(edit self, contents: [u8]) {
+  claim @as_of == old @as_of
+
+  // A later bulletin has no effect at all, even if it's damaged.
+  claim if @as_of is some(date) and bulletin.publication_date(contents) > date {
+    succeeds and identical(self, old self)
+  }
+
+  published = bulletin.publication_date(contents)
+  if @as_of is some(date) and published > date { return }
+
+  parsed = bulletin.parse(contents)
+  check_totals(parsed, contents)
+  for held in @bulletins { check_belong_together(parsed, held) }
+  @bulletins.insert(@bulletins.count(held => held.week.sunday < parsed.week.sunday), parsed)
+}
+
+fn check_totals(parsed: Bulletin, contents: [u8]) {
+  old_totals = OldModule.read_totals(contents.utf8_lossy()) catch e {
+    fail Conflict { problem: "the old reader refuses it: {e.reason}" }
+  }
+
+  if disputed_district(parsed, old_totals) is some(district) {
+    fail Conflict { problem: "the old reader disagrees about the total for {district}" }
+  }
+}
+
+fn disputed_district(parsed: Bulletin, old_totals: Map<Text, Int?>) -> Text? {
+  for district, row in parsed.rows {
+    old_total = old_totals.get(district) else return district
+    if old_total != row?.total { return district }
+  }
+
+  for district, _ in old_totals {
+    if not parsed.rows.has(district) { return district }
+  }
+
+  none
+}
+
+fn check_belong_together(new: Bulletin, held: Bulletin) {
+  if new.disease != held.disease {
+    fail Conflict { problem: "it's about {new.disease}, but {held.week} is about {held.disease}" }
+  }
+
+  if new.week == held.week {
+    fail Conflict { problem: "there are two bulletins for {new.week}" }
+  }
+
+  // One of the two must be misdated, which could let it into a snapshot too soon.
+  if new.published != held.published
+      and (new.published < held.published) != (new.week.sunday < held.week.sunday) {
+    fail Conflict { problem: "the dates of {new.week} and {held.week} are out of order" }
+  }
+}
