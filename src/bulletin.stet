@@ -26,6 +26,9 @@ pub data Row { total: Count, footnotes: List<Footnote> = [] }
 pub data Bulletin { disease: Text, week: Week, published: Date, rows: Map<Text, Row?> }
   where week.sunday < published
 
+// A district that isn't listed has no row either.
+pub fn Bulletin.row(self, district: Str) -> Row? { try @rows.get(district) }
+
 pub data Malformed { line: Int, problem: Text }
 
 Malformed is Shown {

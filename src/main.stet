@@ -1,20 +1,29 @@
 // Reads a folder of weekly disease bulletins, and prints what was known on a given date.
 import cli
+import csv
 import io
 import system
 import time { Date }
 import ./archive { Archive }
+import ./old_module { Document, OldModule, Report }
 import ./tables
 
 // Recovers what was known in any week from a folder of disease bulletins.
 type Command =
   | totals(folder: cli.File, Cutoff)  // list the printed totals, checked against the old reader
+  | write(counts: cli.File, Target)   // write bulletins from a CSV file of made-up counts
 
 data Cutoff {
   as_of: Date?,  // use only bulletins that were published by this day, such as 2026-02-19
 }
 
+data Target {
+  out: cli.File,  // the folder to write them in
+  disease: Text,  // the disease that was counted
+}
+
 Command is cli.Cli
+Target is cli.Cli { out as "--out FOLDER", disease as "--disease NAME" }
 Cutoff is cli.Cli { as_of as "--as-of DATE" }
 
 // Input that could be read, but can't be used.
@@ -42,9 +51,38 @@ fn load(folder: Path, as_of: Date?) -> Archive {
   loaded
 }
 
+fn compose(counts: Str, disease: Str) -> List<Document> {
+  reports = csv.decode<Report>(counts, ',') catch e { fail BadInput { message: "{e}" } }
+  if reports.is_empty() { fail BadInput { message: "there are no counts" } }
+  OldModule.write_bulletins(disease, reports) catch e { fail BadInput { message: e.reason } }
+}
+
+// A published bulletin is history, so none is ever replaced. One that's already as it should be is
+// left alone, which lets a second run finish an interrupted one.
+fn save(documents: [Document], folder: Path) {
+  io.make_folders(folder)
+  _lock = io.lock("{folder}/")
+  var unsaved = List<Document>()
+  for document in documents {
+    path: Path = "{folder}/{document.name}"
+    if not io.exists(path) {
+      unsaved.push(document)
+    } else if io.read(path) != document.text.bytes {
+      fail BadInput { message: "{document.name} is already there, and is different" }
+    }
+  }
+
+  for document in unsaved { io.save_new("{folder}/{document.name}", document.text) }
+}
+
 fn run(command: Command) {
   output = match command {
     :totals(folder, cutoff) => tables.totals(load(folder.path(), cutoff.as_of))
+    :write(counts, target) => {
+      documents = compose(io.read_text(counts.path()), target.disease)
+      save(documents, target.out.path())
+      "{documents.size.with_noun("bulletin", "bulletins")} written\n"
+    }
   }
 
   io.with_stdout(add => add(output))

@@ -1,5 +1,5 @@
 // These tests run the real main, and the real Python, on a simulated machine.
-import server/scenarios { CommandResult, run_command, write_file }
+import server/scenarios { CommandResult, check_concurrent, read_file, run_command, write_file }
 import ./samples { printed }
 
 const first = printed("2026-W01", "2026-01-08", "Ashford  3\nBrook End  ..")
@@ -43,5 +43,69 @@ test "bad input is named, and no table is printed" with scenarios {
 
     write_file("in/2.txt", second.replace("a,b", "a"))
     expect run_command("totals in") == refuses(1, "2.txt: line 10: no row is marked b")
+  })
+}
+
+const counts = """
+  year,bulletin,district,week,cases,published
+  2026,1,Ashford,1,3,2026-01-09
+  2026,1,Brook End,,,
+  2026,2,Brook End,1,0,
+  """
+
+const write_command = "write counts.csv --disease Measles --out new"
+
+test "written bulletins read back" with scenarios {
+  with_tool(() => {
+    write_file("counts.csv", counts)
+    expect run_command(write_command) == prints("2 bulletins written")
+    expect run_command("totals new") == prints("""
+      bulletin,published,district,status,total
+      2026-W01,2026-01-09,Ashford,reported,3
+      2026-W01,2026-01-09,Brook End,no_report,
+      2026-W02,2026-01-15,Ashford,no_report,
+      2026-W02,2026-01-15,Brook End,reported,0
+      """)
+  })
+}
+
+test "write adds to its earlier work, but replaces nothing" with scenarios {
+  with_tool(() => {
+    write_file("counts.csv", counts)
+    expect run_command(write_command).exit_code == 0
+    write_file("counts.csv", counts + "\n2026,3,Ashford,3,1,")
+    expect run_command(write_command) == prints("3 bulletins written")
+
+    write_file("counts.csv", counts + "\n2026,3,Ashford,3,2,\n2026,4,Ashford,4,1,")
+    expect run_command(write_command)
+      == refuses(1, "2026-W03.txt is already there, and is different")
+    expect read_file("new/2026-W04.txt") is none
+  })
+}
+
+test "two writes at once act as if one ran after the other" with scenarios {
+  with_tool(() => {
+    write_file("counts.csv", counts)
+    check_concurrent(write_command, write_command.replace("Measles", each("Measles", "Mumps")))
+  })
+}
+
+fn write_from(text: Str) -> CommandResult {
+  write_file("counts.csv", text)
+  run_command(write_command)
+}
+
+test "counts that can't be printed are refused" with scenarios {
+  with_tool(() => {
+    expect write_from(counts.lines()[0]) == refuses(1, "there are no counts")
+    expect write_from(counts.replace("1,3", "2,3"))
+      == refuses(1, "2026-W01: Ashford: it can't report on week 2")
+    expect write_from(counts.replace("2026,2", "99999999999,2"))
+      == refuses(1, "99999999999 has no week 2")
+    expect write_from(counts.replace("1,3", "1,x"))
+      == refuses(1, "cases: must be a whole number, on line 2")
+    expect write_from(counts.replace("2026-01-09", "0000-01-09"))
+      == refuses(1, "published: can't be in the year 0, on line 2")
+    expect read_file("new/2026-W01.txt") is none
   })
 }

@@ -1,0 +1,77 @@
+import ./samples { printed }
+
+// Each item is one week's total and footnote codes, as in "9; R W01 +2", or "lost" or "unlisted".
+fn ledger_of(weeks: [Str]) -> Ledger {
+  var bulletins = List<Bulletin>()
+  for index, item in weeks {
+    if item == "lost" { continue }
+    parts = item.split_text("; ").list()
+    var marks = List<Text>(), footnotes = ""
+    for at, code in parts[1..] {
+      marks.push("m{at}")
+      footnotes.add("m{at}  {code}\n")
+    }
+
+    row = if item == "unlisted" { "" } else { "A  {parts[0]}  {marks.join(",")}" }
+    text = printed("2026-W{(index + 1).zero_pad(2)}", "2027-01-08", row, footnotes)
+    bulletins.push(bulletin.parse(text))
+  }
+
+  Ledger.of("A", bulletins)
+}
+
+// Shows the weekly figures, and then what's unassigned.
+fn outcome(weeks: [Str]) -> Text {
+  ledger = ledger_of(weeks)
+  figures = ledger.figures.map(figure => match figure {
+    :reported(cases) => "{cases}"
+    :no_report => "no_report"
+    :no_bulletin => "no_bulletin"
+    :unseparated => "unseparated"
+  })
+
+  "{figures.join(" ")} | {ledger.unassigned}"
+}
+
+test "a correction goes to its own week, and isn't counted as new" {
+  expect outcome(["3", "8", "8"]) == "3 5 0 | 0"
+  expect outcome(["3", "8", "12; R W01 +2; R W02 -1"]) == "5 4 3 | 0"
+  expect outcome(["3", "1; R W01 -3"]) == "0 1 | 0"
+  expect outcome(["3", "4; U -2"]) == "3 3 | -2"
+}
+
+test "no report is different from a report of zero" {
+  expect outcome(["0", each("..", "unlisted")]) == "0 no_report | 0"
+  expect outcome(["..", "0"]) == "no_report 0 | 0"
+  expect outcome(["..", "0; L W01 0"]) == "0 0 | 0"
+  expect outcome(["3", "5; R W01 +2; N W02"]) == "5 no_report | 0"
+}
+
+test "after a silence, the rise is split only if every silent week has a footnote" {
+  expect outcome(["3", "..", "13; L W02 4"]) == "3 4 6 | 0"
+  expect outcome(["3", "..", "13; N W02", "15; L W02 2"]) == "3 2 10 0 | 0"
+  expect outcome(["3", "..", "13", "15"]) == "3 no_report unseparated 2 | 10"
+  expect outcome(["..", "..", "13; L W01 4"]) == "4 no_report unseparated | 9"
+  expect outcome(["..", "13; R W01 +4"]) == "no_report unseparated | 13"
+}
+
+test "a lost bulletin's cases aren't given to the next week" {
+  expect outcome(["3", "lost", "13", "15"]) == "3 no_bulletin unseparated 2 | 10"
+  expect outcome(["3", "lost", "3"]) == "3 no_bulletin unseparated | 0"
+  expect outcome(["lost", "9; L W01 4"]) == "4 unseparated | 5"
+  expect outcome(["3", "lost", "..", "9; N W03"]) == "3 no_bulletin no_report unseparated | 6"
+}
+
+test "a change that fits no week is unassigned" {
+  expect outcome(["3", "1"]) == "3 unseparated | -2"
+  expect outcome(["3", "5; N W02"]) == "3 no_report | 2"
+  expect outcome(["3", "9", "6; R W01 -4"]) == "3 6 1 | -4"
+  expect outcome(["3", "9; L W01 4"]) == "3 2 | 4"
+  expect outcome(["lost", "5", "8; R W01 +1"]) == "no_bulletin unseparated 2 | 6"
+}
+
+test "each change is listed with its kind and its week" {
+  changes = ledger_of(["..", "9; L W01 4", "1; R W01 -1; R W02 -6; U +1"]).changes
+  expect changes.map(change => "{change.kind} {change.week else 0} {change.cases}").join(", ")
+    == "late 1 4, new 2 5, revised 1 -1, unplaceable 2 -6, undated 0 1, unexplained 0 -2"
+}
