@@ -10,8 +10,10 @@ import ./tables
 
 // Recovers what was known in any week from a folder of disease bulletins.
 type Command =
-  | totals(folder: cli.File, Cutoff)  // list the printed totals, checked against the old reader
-  | write(counts: cli.File, Target)   // write bulletins from a CSV file of made-up counts
+  | snapshot(folder: cli.File, Cutoff)  // list each district's weekly counts
+  | changes(folder: cli.File, Cutoff)   // list each change in a total, with its week
+  | totals(folder: cli.File, Cutoff)    // list the printed totals, checked against the old reader
+  | write(counts: cli.File, Target)     // write bulletins from a CSV file of made-up counts
 
 data Cutoff {
   as_of: Date?,  // use only bulletins that were published by this day, such as 2026-02-19
@@ -77,6 +79,8 @@ fn save(documents: [Document], folder: Path) {
 
 fn run(command: Command) {
   output = match command {
+    :snapshot(folder, cutoff) => tables.weekly_counts(load(folder.path(), cutoff.as_of))
+    :changes(folder, cutoff) => tables.changes(load(folder.path(), cutoff.as_of))
     :totals(folder, cutoff) => tables.totals(load(folder.path(), cutoff.as_of))
     :write(counts, target) => {
       documents = compose(io.read_text(counts.path()), target.disease)

@@ -34,6 +34,64 @@ test "totals lists every printed total" with scenarios {
   })
 }
 
+test "a snapshot shows the counts as they stood" with scenarios {
+  with_tool(() => {
+    expect run_command("snapshot in --as-of 2026-01-14") == prints("""
+      year,district,week,status,cases
+      2026,Ashford,1,reported,3
+      2026,Ashford,,unassigned,0
+      2026,Brook End,1,no_report,
+      """)
+    expect run_command("snapshot in --as-of 2026-01-15") == prints("""
+      year,district,week,status,cases
+      2026,Ashford,1,reported,5
+      2026,Ashford,2,reported,5
+      2026,Ashford,,unassigned,-1
+      2026,Brook End,1,no_report,
+      2026,Brook End,2,reported,0
+      2026,Brook End,,unassigned,0
+      """)
+  })
+}
+
+test "no table shows a trace of a later bulletin" with scenarios {
+  with_tool(() => {
+    command = "{each("snapshot", "changes", "totals")} in --as-of 2026-01-21"
+    before = run_command(command)
+    write_file("in/0.txt", printed("2026-W03", "2026-01-22", "Ashford  1  a\nNew  4", "a  U -8"))
+    write_file("in/4.txt", printed("damaged", "2026-01-29", "?"))
+    expect before.exit_code == 0 and run_command(command) == before
+  })
+}
+
+test "totals start again in a new year, and a missing bulletin is shown" with scenarios {
+  with_tool(() => {
+    write_file("years/b.txt", printed("2026-W53", "2027-01-07", "Ashford  90"))
+    write_file("years/a.txt", printed("2027-W01", "2027-01-14", "Ashford  2"))
+    expect run_command("snapshot years").stdout.ends_with("""
+      2026,Ashford,52,no_bulletin,
+      2026,Ashford,53,unseparated,
+      2026,Ashford,,unassigned,90
+      2027,Ashford,1,reported,2
+      2027,Ashford,,unassigned,0
+
+      """)
+  })
+}
+
+test "changes says where each case came from" with scenarios {
+  with_tool(() => {
+    expect run_command("changes in") == prints("""
+      year,district,bulletin,published,kind,week,cases
+      2026,Ashford,2026-W01,2026-01-08,new,1,3
+      2026,Ashford,2026-W02,2026-01-15,revised,1,2
+      2026,Ashford,2026-W02,2026-01-15,undated,,-1
+      2026,Ashford,2026-W02,2026-01-15,new,2,5
+      2026,Brook End,2026-W02,2026-01-15,new,2,0
+      """)
+  })
+}
+
 test "bad input is named, and no table is printed" with scenarios {
   with_tool(() => {
     expect run_command("totals gone") == refuses(2, `"gone": no such file or folder`)

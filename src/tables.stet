@@ -1,10 +1,12 @@
 // The tables that the command prints, as CSV. A number that isn't known is an empty cell.
 import csv
 import ./archive { Archive }
+import ./ledger { Figure }
+import ./snapshot { accounts }
 
-// District names come from the bulletins, so a spreadsheet mustn't run them as formulas.
+// Forecasting programs read these, so names go out unaltered, and negative numbers unquoted.
 fn start_table(columns: [Text]) -> csv.Writer {
-  var out = csv.Writer.for_people(',', line_ending: :lf)
+  var out = csv.Writer.for_programs(',', line_ending: :lf)
   out.write_row(columns)
   out
 }
@@ -19,6 +21,49 @@ pub fn totals(archive: Archive) -> Text {
     for district, row in bulletin.rows {
       status = if row is none { "no_report" } else { "reported" }
       out.write_row(["{bulletin.week}", "{bulletin.published}", district, status, cell(row?.total)])
+    }
+  }
+
+  out.take_text()
+}
+
+table status(figure: Figure) -> Str {
+  :reported(_) => "reported"
+  :no_report   => "no_report"
+  :no_bulletin => "no_bulletin"
+  :unseparated => "unseparated"
+}
+
+pub fn weekly_counts(archive: Archive) -> Text {
+  var out = start_table(["year", "district", "week", "status", "cases"])
+  for account in accounts(archive) {
+    year = "{account.year}"
+    for index, figure in account.ledger.figures {
+      out.write_row([year, account.district, "{index + 1}", status(figure), cell(figure.cases())])
+    }
+
+    // A district that has never reported has no total, and nothing should suggest that it's zero.
+    if account.ledger.total_week is not none {
+      out.write_row([year, account.district, "", "unassigned", "{account.ledger.unassigned}"])
+    }
+  }
+
+  out.take_text()
+}
+
+pub fn changes(archive: Archive) -> Text {
+  var out = start_table(["year", "district", "bulletin", "published", "kind", "week", "cases"])
+  for account in accounts(archive) {
+    for change in account.ledger.changes {
+      out.write_row([
+        "{account.year}",
+        account.district,
+        "{change.bulletin}",
+        "{change.published}",
+        change.kind.name,
+        cell(change.week),
+        "{change.cases}",
+      ])
     }
   }
 
