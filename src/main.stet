@@ -11,6 +11,7 @@ import ./tables
 // Recovers what was known in any week from a folder of disease bulletins.
 type Command =
   | snapshot(folder: cli.File, Cutoff)  // list each district's weekly counts
+  | delays(folder: cli.File, Cutoff)    // show how late the cases were reported
   | changes(folder: cli.File, Cutoff)   // list each change in a total, with its week
   | totals(folder: cli.File, Cutoff)    // list the printed totals, checked against the old reader
   | write(counts: cli.File, Target)     // write bulletins from a CSV file of made-up counts
@@ -80,6 +81,7 @@ fn save(documents: [Document], folder: Path) {
 fn run(command: Command) {
   output = match command {
     :snapshot(folder, cutoff) => tables.weekly_counts(load(folder.path(), cutoff.as_of))
+    :delays(folder, cutoff) => tables.reporting_delays(load(folder.path(), cutoff.as_of))
     :changes(folder, cutoff) => tables.changes(load(folder.path(), cutoff.as_of))
     :totals(folder, cutoff) => tables.totals(load(folder.path(), cutoff.as_of))
     :write(counts, target) => {

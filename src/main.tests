@@ -56,7 +56,7 @@ test "a snapshot shows the counts as they stood" with scenarios {
 
 test "no table shows a trace of a later bulletin" with scenarios {
   with_tool(() => {
-    command = "{each("snapshot", "changes", "totals")} in --as-of 2026-01-21"
+    command = "{each("snapshot", "delays", "changes", "totals")} in --as-of 2026-01-21"
     before = run_command(command)
     write_file("in/0.txt", printed("2026-W03", "2026-01-22", "Ashford  1  a\nNew  4", "a  U -8"))
     write_file("in/4.txt", printed("damaged", "2026-01-29", "?"))
@@ -89,6 +89,20 @@ test "changes says where each case came from" with scenarios {
       2026,Ashford,2026-W02,2026-01-15,new,2,5
       2026,Brook End,2026-W02,2026-01-15,new,2,0
       """)
+  })
+}
+
+test "delays says how much was known after each week" with scenarios {
+  with_tool(() => {
+    expect run_command("delays in") == prints("""
+      weeks_late,reports,added,withdrawn,net,percent_known
+      0,3,8,0,8,80.0
+      1,0,2,0,2,100.0
+      unknown,0,0,1,-1,
+      """)
+
+    write_file("quiet/1.txt", printed("2026-W01", "2026-01-08", "Ashford  0"))
+    expect run_command("delays quiet").stdout.lines()[1] == "0,1,0,0,0,"
   })
 }
 

@@ -1,6 +1,7 @@
 // The tables that the command prints, as CSV. A number that isn't known is an empty cell.
 import csv
 import ./archive { Archive }
+import ./delays { Delays, Tally }
 import ./ledger { Figure }
 import ./snapshot { accounts }
 
@@ -68,4 +69,27 @@ pub fn changes(archive: Archive) -> Text {
   }
 
   out.take_text()
+}
+
+pub fn reporting_delays(archive: Archive) -> Text {
+  var delays = Delays {}
+  for account in accounts(archive) {
+    for change in account.ledger.changes { delays.add(change) }
+  }
+
+  var out = start_table(["weeks_late", "reports", "added", "withdrawn", "net", "percent_known"])
+  assigned = delays.by_weeks.sum(tally => tally.net())
+  var known = 0
+  for weeks, tally in delays.by_weeks {
+    known += tally.net()
+    percent = if assigned == 0 { "" } else { (100.0 * F64(known) / F64(assigned)).to_fixed(1) }
+    out.write_row(delay_row("{weeks}", tally, percent))
+  }
+
+  out.write_row(delay_row("unknown", delays.unknown, ""))
+  out.take_text()
+}
+
+fn delay_row(label: Str, tally: Tally, percent: Str) -> List<Text> {
+  [label, "{tally.reports}", "{tally.added}", "{tally.withdrawn}", "{tally.net()}", percent]
 }
