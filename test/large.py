@@ -1,0 +1,87 @@
+#!/usr/bin/env python3
+"""Runs the built program on years of made-up counts, and checks its tables against those counts.
+
+The optional arguments are the number of years and of districts.
+"""
+
+import collections
+import csv
+import datetime
+import os
+import random
+import subprocess
+import sys
+import time
+
+years, districts = map(int, sys.argv[1:] or [6, 200])
+rng = random.Random(1)
+Report = collections.namedtuple("Report", "year bulletin district week cases published")
+
+
+def run(*arguments):
+    started = time.monotonic()
+    output = subprocess.check_output([os.environ["PROGRAM"], *arguments], text=True)
+    print(f"{arguments[0]}: {time.monotonic() - started:.1f} s")
+    return csv.DictReader(output.splitlines())
+
+
+def made_up_reports(year, district):
+    last_week = datetime.date(year, 12, 28).isocalendar().week
+    for week in range(1, last_week + 1):
+        first = week + rng.choice([0] * 8 + [1, 2, 5, 99])
+        sent = [(first, week, rng.choice([0, 3, 40, 9_000_000]))]
+        if rng.random() < 0.3:
+            sent.append((first + rng.randint(1, 6), week, rng.randint(-min(sent[0][2], 3), 9)))
+        if rng.random() < 0.02:
+            sent.append((week, None, rng.randint(1, 9)))
+        for bulletin, about, cases in sent:
+            if bulletin <= last_week:
+                published = datetime.date.fromisocalendar(year, bulletin, 7) + datetime.timedelta(3)
+                yield Report(year, bulletin, district, about, cases, published)
+
+
+reports = [
+    report
+    for year in range(2015, 2015 + years)
+    for number in range(districts)
+    for report in made_up_reports(year, f'Région "{number}", East')
+]
+with open("counts.csv", "w", encoding="utf-8", newline="") as file:
+    csv.writer(file).writerows([Report._fields, *reports])
+run("write", "counts.csv", "--disease", "Measles", "--out", "archive")
+
+for as_of in [datetime.date(2015 + years // 2, 6, 15), datetime.date.max]:
+    weekly, undated = collections.Counter(), collections.Counter()
+    for report in reports:
+        if report.published <= as_of:
+            if report.week is None:
+                undated[report.year, report.district] += report.cases
+            else:
+                weekly[report.year, report.district, report.week] += report.cases
+
+    found, unassigned, sums = {}, collections.Counter(), collections.Counter()
+    for row in run("snapshot", "archive", "--as-of", str(as_of)):
+        key = int(row["year"]), row["district"]
+        if row["status"] == "reported":
+            found[*key, int(row["week"])] = int(row["cases"])
+        elif row["status"] == "unassigned":
+            unassigned[key] = int(row["cases"])
+        else:
+            assert (row["status"], row["cases"]) == ("no_report", ""), row
+            continue
+        sums[key] += int(row["cases"])
+    assert found == dict(weekly) and unassigned == undated
+
+    printed = {
+        (int(row["bulletin"][:4]), row["district"]): int(row["total"])
+        for row in run("totals", "archive", "--as-of", str(as_of))
+        if row["status"] == "reported"
+    }
+    assert printed == dict(sums)
+
+by_delay = collections.Counter()
+for report in reports:
+    by_delay["unknown" if report.week is None else str(report.bulletin - report.week)] += report.cases
+delays = {row["weeks_late"]: int(row["net"]) for row in run("delays", "archive")}
+assert collections.Counter(delays) == by_delay
+assert sum(int(row["cases"]) for row in run("changes", "archive")) == by_delay.total()
