@@ -28,12 +28,25 @@ pub fn Archive.add(edit self, contents: [u8]) {
   claim @as_of == old @as_of
 
   // A later bulletin has no effect at all, even if it's damaged.
-  claim if @as_of is some(date) and bulletin.publication_date(contents) > date {
+  claim if @as_of is some(date)
+      and bulletin.publication_date(contents) is some(day)
+      and day > date {
     succeeds and identical(self, old self)
   }
 
-  published = bulletin.publication_date(contents)
-  if @as_of is some(date) and published > date { return }
+  // No other is passed over.
+  claim if succeeds
+      and bulletin.publication_date(contents) is some(day)
+      and day <= (@as_of else day) {
+    @bulletins.size == old @bulletins.size + 1
+  }
+
+  // None gets in until the old reader has given the same totals.
+  claim if not identical(self, old self) { check_totals returned _ }
+
+  if @as_of is some(date) and bulletin.publication_date(contents) is some(day) and day > date {
+    return
+  }
 
   parsed = bulletin.parse(contents)
   check_totals(parsed, contents)
@@ -42,6 +55,10 @@ pub fn Archive.add(edit self, contents: [u8]) {
 }
 
 fn check_totals(parsed: Bulletin, contents: [u8]) {
+  claim if succeeds {
+    any OldModule.read_totals(_) returned totals { agree(parsed, totals) }
+  }
+
   old_totals = OldModule.read_totals(contents.utf8_lossy()) catch e {
     fail Conflict { problem: "the old reader refuses it: {e.reason}" }
   }
@@ -51,7 +68,15 @@ fn check_totals(parsed: Bulletin, contents: [u8]) {
   }
 }
 
+spec fn agree(parsed: Bulletin, old_totals: Map<Text, Int?>) -> Bool {
+  (every district, row in parsed.rows {
+    old_totals.has(district) and old_totals[district] == row?.total
+  }) and every district, _ in old_totals { parsed.rows.has(district) }
+}
+
 fn disputed_district(parsed: Bulletin, old_totals: Map<Text, Int?>) -> Text? {
+  claim (result is none) == agree(parsed, old_totals)
+
   for district, row in parsed.rows {
     old_total = old_totals.get(district) else return district
     if old_total != row?.total { return district }

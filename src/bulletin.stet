@@ -36,13 +36,14 @@ Malformed is Shown {
 }
 
 // Reads only the date, so it works on a bulletin that's damaged elsewhere.
-pub fn publication_date(contents: [u8]) -> Date {
+pub fn publication_date(contents: [u8]) -> Date? {
   text = contents.utf8_lossy()
-  parse_date(Lines.of(text).at(3))
+  line = try Lines.of(text).all.get(3)
+  Date.parse(try line.text.strip_prefix("Published: "))
 }
 
 pub fn parse(contents: [u8]) -> Bulletin {
-  claim if succeeds { result.published == publication_date(contents) }
+  claim if succeeds { publication_date(contents) == result.published }
 
   text = contents.utf8_lossy()
   lines = Lines.of(text)
@@ -58,6 +59,7 @@ pub fn parse(contents: [u8]) -> Bulletin {
   covered = Week.parse(lines.at(2).after("Week: "))
     else fail lines.at(2).malformed("expected a week such as 2026-W07")
   published = publication_date(contents)
+    else fail lines.at(3).malformed("expected Published: and a date such as 2026-02-19")
   if published <= covered.sunday { fail lines.at(3).malformed("its week hadn't ended by then") }
   if lines.at(4).columns() != ["District", "Total", "Notes"] {
     fail lines.at(4).malformed("expected the columns District, Total and Notes")
@@ -94,11 +96,6 @@ fn Line.after(self, label: Str) -> Text {
 
 fn Line.columns(self) -> List<Str> {
   @text.split_text("  ").map(cell => cell.trim_chars(" ")).filter(cell => not cell.is_empty())
-}
-
-fn parse_date(line: Line) -> Date {
-  Date.parse(line.after("Published: "))
-    else fail line.malformed("expected a date such as 2026-02-19")
 }
 
 type Definition { line: Line, footnote: Footnote, is_used: Bool = false }

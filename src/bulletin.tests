@@ -41,7 +41,8 @@ test "a damaged heading is refused" {
   expect problem_after("WEEKLY", "DAILY") == "line 1: expected a bulletin's title"
   expect problem_after(" Measles", "") == "line 2: expected Disease:"
   expect problem_after("2026-W03", "2025-W53") == "line 3: expected a week such as 2026-W07"
-  expect problem_after("01-22", "02-30") == "line 4: expected a date such as 2026-02-19"
+  expect problem_after("01-22", "02-30")
+    == "line 4: expected Published: and a date such as 2026-02-19"
   expect problem_after("01-22", "01-18") == "line 4: its week hadn't ended by then"
   expect problem_after("01-22", "01-19") == "accepted"
   expect problem_after("Total", "Week") == "line 6: expected the columns District, Total and Notes"
