@@ -13,6 +13,8 @@ pub data Delays { by_weeks: List<Tally> = [], unknown: Tally = Tally {} }
 pub fn Delays.net(self) -> Int { @by_weeks.sum(tally => tally.net()) + @unknown.net() }
 
 pub fn Delays.add(edit self, change: Change) {
+  claim @net() == old @net() + change.cases
+
   if weeks_late(change) is some(weeks) {
     @by_weeks.grow_to(weeks + 1, Tally {})
     @by_weeks[weeks].add(change)

@@ -39,15 +39,91 @@ pub type Ledger {
   claim @figures.sum(figure => figure.cases() else 0) + @unassigned == @total
   claim @changes.sum(change => change.cases) == @total
 
+pub spec fn last_printed_total(district: Str, bulletins: [Bulletin]) -> Int {
+  last = bulletins.last() else return 0
+  last.row(district)?.total else last_printed_total(district, bulletins[..bulletins.size - 1])
+}
+
+// Whether a row stands for a report on its bulletin's own week.
+spec fn reports_own_week(bulletin: Bulletin, row: Row?) -> Bool {
+  row is some(printed) and not printed.footnotes.has(:still_missing(bulletin.week.number))
+}
+
+spec fn has_late_report(footnotes: [Footnote], number: Int) -> Bool {
+  any footnote in footnotes { footnote is :late(named, _) and named == number }
+}
+
+// Whether a bulletin shows that the district sent a report for a week.
+spec fn shows_report(bulletin: Bulletin, row: Row?, number: Int) -> Bool {
+  (bulletin.week.number == number and reports_own_week(bulletin, row))
+    or (row is some(printed) and has_late_report(printed.footnotes, number))
+}
+
+spec fn was_reported(figure: Figure) -> Bool { figure is :reported(_) | :unseparated }
+
+spec fn footnoted_cases(footnote: Footnote) -> Int {
+  match footnote {
+    :late(_, cases) => cases
+    :revised(_, cases) | :undated(cases) => cases
+    :still_missing(_) => 0
+  }
+}
+
 // `bulletins` are one year's, in the order of their weeks.
 pub fn Ledger.of(district: Str, bulletins: [Bulletin]) -> Ledger {
+  claim result.total == last_printed_total(district, bulletins)
+  claim result.figures.size == (bulletins.last()?.week.number else 0)
+
+  // A week is shown as reported exactly when some bulletin says that it was.
+  claim every index, figure in result.figures {
+    was_reported(figure)
+      == any bulletin in bulletins { shows_report(bulletin, bulletin.row(district), index + 1) }
+  }
+
   var ledger = Ledger {}
-  for bulletin in bulletins { ledger.post(bulletin, bulletin.row(district)) }
+  for at, bulletin in bulletins {
+    invariant ledger.total == last_printed_total(district, bulletins[..at])
+    invariant every number in 1..=53 {
+      (number <= ledger.figures.size and was_reported(ledger.figures[number - 1]))
+        == any done in bulletins[..at] { shows_report(done, done.row(district), number) }
+    }
+
+    invariant ledger.figures.size <= 53
+
+    ledger.post(bulletin, bulletin.row(district))
+  }
+
   ledger
 }
 
 fn Ledger.post(edit self, bulletin: Bulletin, row: Row?) {
   require @figures.size < bulletin.week.number
+  claim @figures.size == bulletin.week.number
+  claim @total == (row?.total else old @total)
+  claim every number in 1..=53 {
+    (number <= @figures.size and was_reported(@figures[number - 1]))
+      == ((number <= old @figures.size and was_reported((old @figures)[number - 1]))
+        or shows_report(bulletin, row, number))
+  }
+
+  // No footnote's cases are counted as new.
+  claim if row is some(printed) and @figures[@figures.size - 1] is :reported(cases) {
+    cases == printed.total - old @total - printed.footnotes.sum(note => footnoted_cases(note))
+  }
+
+  // An earlier week changes only if a footnote names it.
+  claim every index, figure in old @figures {
+    @figures[index] == figure
+      or (row is some(printed) and any note in printed.footnotes { note.week() == index + 1 })
+  }
+
+  // A total that hasn't moved since last week is a report of zero.
+  claim if old @total_week == bulletin.week.number - 1
+      and row is some(printed)
+      and printed.total == old @total
+      and printed.footnotes.is_empty() {
+    @figures[@figures.size - 1] == :reported(0)
+  }
 
   @figures.grow_to(bulletin.week.number - 1, :no_bulletin)
   some(printed) = row else {
@@ -57,7 +133,22 @@ fn Ledger.post(edit self, bulletin: Bulletin, row: Row?) {
 
   current = bulletin.week.number
   gap = @gap_before(current, printed.footnotes)
-  for footnote in printed.footnotes { @apply(bulletin, footnote) }
+  spec before = @figures
+  for at, footnote in printed.footnotes {
+    invariant @figures.size == before.size
+    invariant @total == old @total + printed.footnotes[..at].sum(note => footnoted_cases(note))
+    invariant every number in 1..=53 {
+      (number <= @figures.size and was_reported(@figures[number - 1]))
+        == ((number <= before.size and was_reported(before[number - 1]))
+          or has_late_report(printed.footnotes[..at], number))
+    }
+
+    invariant every index, figure in before {
+      @figures[index] == figure or any note in printed.footnotes[..at] { note.week() == index + 1 }
+    }
+
+    @apply(bulletin, footnote)
+  }
 
   rest = printed.total - @total
   figure = own_figure(rest, gap, printed.footnotes.has(:still_missing(current)))
@@ -104,6 +195,28 @@ fn own_figure(rest: Int, gap: Gap, is_still_missing: Bool) -> Figure {
 }
 
 fn Ledger.apply(edit self, bulletin: Bulletin, footnote: Footnote) {
+  claim @total == old @total + footnoted_cases(footnote)
+  claim @figures.size == old @figures.size
+  claim every index, figure in old @figures {
+    @figures[index] == figure or footnote.week() == index + 1
+  }
+
+  claim if footnote is :late(number, cases) {
+    number <= @figures.size
+      and @figures[number - 1]
+        == if was_reported((old @figures)[number - 1]) {
+          (old @figures)[number - 1]
+        } else {
+          :reported(cases)
+        }
+  }
+
+  claim if footnote is :revised(number, cases)
+      and (old @figures)[number - 1] is :reported(had)
+      and had + cases >= 0 {
+    @figures[number - 1] is :reported(now) and now == had + cases
+  }
+
   (kind, cases) = match footnote {
     :still_missing(_) => return
     :undated(cases) => (Kind.undated, Int(cases))

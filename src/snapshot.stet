@@ -7,18 +7,64 @@ pub data Account { year: Int, district: Text, ledger: Ledger }
 
 // Has an account for each district in each year whose bulletins list it, by year and then by name.
 pub fn accounts(archive: Archive) -> List<Account> {
+  claim every account in result {
+    account.ledger.figures.sum(figure => figure.cases() else 0) + account.ledger.unassigned
+      == ledger.last_printed_total(
+        account.district,
+        archive.bulletins.filter(bulletin => bulletin.week.year == account.year),
+      )
+  }
+
+  claim every bulletin in archive.bulletins {
+    every district, _ in bulletin.rows { has_account(result, bulletin.week.year, district) }
+  }
+
+  by_year = archive.bulletins.group_by(bulletin => bulletin.week.year)
   var all = List<Account>()
-  for year, bulletins in archive.bulletins.group_by(bulletin => bulletin.week.year) {
-    for district in districts(bulletins) {
-      all.push(Account { year, district, ledger: Ledger.of(district, bulletins) })
+  for year, bulletins in by_year {
+    invariant every done, group in by_year {
+      _rest.has(done) or every bulletin in group {
+        every district, _ in bulletin.rows { has_account(all, done, district) }
+      }
     }
+
+    all.append(accounts_for_year(year, bulletins))
   }
 
   all
 }
 
+spec fn has_account(all: [Account], year: Int, district: Str) -> Bool {
+  any account in all { account.year == year and account.district == district }
+}
+
+fn accounts_for_year(year: Int, bulletins: [Bulletin]) -> List<Account> {
+  claim every account in result {
+    account.year == year
+      and account.ledger.total == ledger.last_printed_total(account.district, bulletins)
+  }
+
+  claim every bulletin in bulletins {
+    every district, _ in bulletin.rows { has_account(result, year, district) }
+  }
+
+  districts(bulletins)
+    .map(district => Account { year, district, ledger: Ledger.of(district, bulletins) })
+}
+
 fn districts(bulletins: [Bulletin]) -> List<Text> {
+  claim every bulletin in bulletins {
+    every district, _ in bulletin.rows { result.has(district) }
+  }
+
   var names = Set<Text>()
-  for bulletin in bulletins { names.extend(bulletin.rows.keys()) }
+  for at, bulletin in bulletins {
+    invariant every done in bulletins[..at] {
+      every district, _ in done.rows { names.has(district) }
+    }
+
+    names.extend(bulletin.rows.keys())
+  }
+
   names.keys().sorted()
 }
