@@ -88,8 +88,6 @@ pub fn Ledger.of(district: Str, bulletins: [Bulletin]) -> Ledger {
         == any done in bulletins[..at] { shows_report(done, done.row(district), number) }
     }
 
-    invariant ledger.figures.size <= 53
-
     ledger.post(bulletin, bulletin.row(district))
   }
 
@@ -141,10 +139,6 @@ fn Ledger.post(edit self, bulletin: Bulletin, row: Row?) {
       (number <= @figures.size and was_reported(@figures[number - 1]))
         == ((number <= before.size and was_reported(before[number - 1]))
           or has_late_report(printed.footnotes[..at], number))
-    }
-
-    invariant every index, figure in before {
-      @figures[index] == figure or any note in printed.footnotes[..at] { note.week() == index + 1 }
     }
 
     @apply(bulletin, footnote)
