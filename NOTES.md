@@ -16,3 +16,24 @@
 5. If the bulletins don't say which week some cases belong to, I'm told so, and get no guess. No
    week has a negative count.
 6. I get no numbers from a bulletin whose totals the old reader reads differently.
+
+## Other rules
+- After weeks with no total, a rise is the new week's only if each of those weeks has an L or an N
+  footnote. Otherwise it's unassigned. If there's no rise to share out, the new week is 0.
+- After a missing bulletin, whatever the footnotes don't explain is unassigned, since the missing
+  one may have had corrections. Earlier weeks go without those.
+- A fall that no footnote explains is unassigned, and its week is `unseparated`.
+- A footnote is unassigned if it revises a week with no count, would make a count negative, or is a
+  late report for a week that was already reported.
+- A district that a bulletin leaves out is treated as having sent nothing.
+- A year's rows end at its latest bulletin. A district with no total yet has no `unassigned` row.
+- Districts are matched by their exact names, which go into the CSV unaltered, even if a spreadsheet
+  would take one for a formula.
+- A bulletin is refused if it's dated before its week was over, or before an earlier week's.
+- It's also refused if it has a footnote that no row uses, a row with two footnotes for one week or
+  two U footnotes, a number over 999,999,999, or no END.
+- A .txt file whose date can't be read stops every snapshot, since it might belong in any of them.
+  Hidden files and subfolders' files are ignored.
+- A date by which nothing had been published is an error, and not an empty table.
+- `write` prints a bulletin for every week from a year's first to its last in the counts. It never
+  replaces one, and writes nothing if one that's there is different.

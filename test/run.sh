@@ -1,18 +1,16 @@
 #!/bin/sh
-# Runs the built program, $PROGRAM, on real files.
+# Runs README.md's examples on the built program, $PROGRAM, and expects the tables that it shows.
 set -eu
+project=$(dirname "$0")/..
 
-mkdir in
-cat > in/first.txt <<'BULLETIN'
-WEEKLY DISEASE BULLETIN
-Disease: Measles
-Week: 2026-W01
-Published: 2026-01-08
-District  Total  Notes
-Ashford       3
-Footnotes
-END
-BULLETIN
+expect_readme_table() {
+  sed -n "/^    $(head -n 1 "$1")\$/,/^\$/s/^    //p" "$project/README.md" | diff - "$1"
+}
 
-"$PROGRAM" totals in > totals.csv
-grep -qx '2026-W01,2026-01-08,Ashford,reported,3' totals.csv
+"$PROGRAM" write "$project/examples/measles.csv" --disease Measles --out measles
+"$PROGRAM" snapshot measles --as-of 2026-01-15 > snapshot.csv
+"$PROGRAM" delays measles > delays.csv
+test -s snapshot.csv
+test -s delays.csv
+expect_readme_table snapshot.csv
+expect_readme_table delays.csv
