@@ -79,8 +79,11 @@ defaults to the Thursday after the bulletin's week.
 - A footnote's cases are never counted as new, and an earlier week changes only if a footnote names
   it. A late report or a revision that fits its week changes that week by exactly its amount.
 
-That no week is negative is checked at run time. Only tested are: reading the text of a bulletin
-(its date included) and the command line, refusing contradictory bulletins, deciding when a week is
-`unseparated` or `no_bulletin`, the delays, printing the tables, and all of the Python. The tests
-have Python print bulletins from generated reports, and expect the snapshots to give those back.
-Thirty years of 1,000 districts (55 MB) take about 5 seconds and 700 MB to read.
+The last two are proved of the code that works through one district's year. That it gets the
+bulletins in week order, and that no week is negative, are checked at run time.
+
+Only tested are: reading the folder, the text of a bulletin (its date included) and the command
+line, refusing contradictory bulletins, deciding when a week is `unseparated` or `no_bulletin`, the
+delays, printing the tables, and all of the Python. The tests have Python print bulletins from
+generated reports, and expect the snapshots to give those back. Thirty years of 1,000 districts
+(55 MB) take about 5 seconds and 700 MB to read.
