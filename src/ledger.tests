@@ -75,3 +75,70 @@ test "each change is listed with its kind and its week" {
   expect changes.map(change => "{change.kind} {change.week else 0} {change.cases}").join(", ")
     == "late 1 4, new 2 5, revised 1 -1, unplaceable 2 -6, undated 0 1, unexplained 0 -2"
 }
+
+test "even a small rise after a silence isn't given to the new week" {
+  expect outcome(["3", each("..", "unlisted"), "4"]) == "3 no_report unseparated | 1"
+  expect outcome(["3", "..", "5"]) == "3 no_report unseparated | 2"
+  expect outcome(["3", "..", "3"]) == "3 no_report 0 | 0"
+  expect outcome(["3", "..", "2"]) == "3 no_report unseparated | -1"
+}
+
+test "a footnote accounts only for the silent week that it names" {
+  expect outcome(["..", "..", "13; L W02 4"]) == "no_report 4 unseparated | 9"
+  expect outcome(["..", "..", "13; N {each("W01", "W02")}"])
+    == "no_report no_report unseparated | 13"
+  expect outcome(["..", "..", "..", "13; L W01 4; N W03"])
+    == "4 no_report no_report unseparated | 9"
+  expect outcome(["..", "..", "13; N W02; L W01 4"]) == "4 no_report 9 | 0"
+}
+
+// What the next total does with a silent week's cases. The Python module always prints a footnote,
+// but other bulletins needn't.
+type CatchUp = adds_with_footnote | adds_quietly | omits_with_footnote | omits_quietly
+type Printing = total | silent(CatchUp) | lost
+type FewCases = Int where 0 <= it <= 4
+type TrueWeek { cases: FewCases, printing: Printing }
+type TrueYear = List<TrueWeek> where it.size <= 53
+
+fn as_printed(year: [TrueWeek]) -> List<Text> {
+  var items = List<Text>(), total = 0, footnotes = ""
+  for index, week in year {
+    label = "W{(index + 1).zero_pad(2)}"
+    if week.printing is :silent(catch_up) {
+      items.push("..")
+      if catch_up is :adds_with_footnote | :adds_quietly { total += week.cases }
+      if catch_up is :adds_with_footnote { footnotes.add("; L {label} {week.cases}") }
+      if catch_up is :omits_with_footnote { footnotes.add("; N {label}") }
+    } else {
+      total += week.cases
+      items.push(if week.printing is :lost { "lost" } else { "{total}{footnotes}" })
+      footnotes = ""
+    }
+  }
+
+  items
+}
+
+test "a count is the week's true one, and is withheld only where there's doubt" (year: TrueYear) {
+  items = as_printed(year)
+  var is_in_doubt = false
+  for index, figure in ledger_of(items.map(item => item[..])).figures {
+    week = year[index]
+    if figure is :reported(cases) { expect cases == week.cases }
+    match week.printing {
+      :total => {
+        expect figure is :reported(_) or (is_in_doubt and figure is :unseparated)
+        is_in_doubt = false
+      }
+      :silent(:adds_quietly | :omits_quietly) => {
+        expect figure is :no_report
+        is_in_doubt = true
+      }
+      :silent(_) => {}
+      :lost => {
+        expect figure is :no_bulletin
+        is_in_doubt = true
+      }
+    }
+  }
+}
