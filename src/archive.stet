@@ -4,11 +4,22 @@ import time { Date }
 import ./bulletin { Bulletin }
 import ./old_module { OldModule }
 
-// With no date, it takes every bulletin. They're kept in the order of their weeks.
+// With no date, it takes every bulletin.
 pub type Archive { pub readonly as_of: Date?, pub readonly bulletins: List<Bulletin> }
   claim if @as_of is some(date) {
     every held in @bulletins { held.published <= date }
   }
+
+  // They're about one disease, in the order of both their weeks and their dates, one to a week.
+  claim every later, second in @bulletins {
+    every first in @bulletins[..later] { can_precede(first, second) }
+  }
+
+spec fn can_precede(first: Bulletin, second: Bulletin) -> Bool {
+  first.disease == second.disease
+    and (first.week.year, first.week.number) < (second.week.year, second.week.number)
+    and first.published <= second.published
+}
 
 pub fn Archive.new(as_of: Date?) -> Archive {
   claim result.as_of == as_of and result.bulletins.is_empty()
@@ -51,7 +62,8 @@ pub fn Archive.add(edit self, contents: [u8]) {
   parsed = bulletin.parse(contents)
   check_totals(parsed, contents)
   for held in @bulletins { check_belong_together(parsed, held) }
-  @bulletins.insert(@bulletins.count(held => held.week.sunday < parsed.week.sunday), parsed)
+  place = @bulletins.find_where(held => parsed.week.is_before(held.week)) else @bulletins.size
+  @bulletins.insert(place, parsed)
 }
 
 fn check_totals(parsed: Bulletin, contents: [u8]) {
@@ -90,17 +102,19 @@ fn disputed_district(parsed: Bulletin, old_totals: Map<Text, Int?>) -> Text? {
 }
 
 fn check_belong_together(new: Bulletin, held: Bulletin) {
+  claim succeeds == (can_precede(new, held) or can_precede(held, new))
+
   if new.disease != held.disease {
     fail Conflict { problem: "it's about {new.disease}, but {held.week} is about {held.disease}" }
   }
 
-  if new.week == held.week {
+  if new.week.year == held.week.year and new.week.number == held.week.number {
     fail Conflict { problem: "there are two bulletins for {new.week}" }
   }
 
   // One of the two must be misdated, which could let it into a snapshot too soon.
   if new.published != held.published
-      and (new.published < held.published) != (new.week.sunday < held.week.sunday) {
+      and (new.published < held.published) != new.week.is_before(held.week) {
     fail Conflict { problem: "the dates of {new.week} and {held.week} are out of order" }
   }
 }

@@ -34,6 +34,33 @@ test "bulletins that contradict each other are refused" {
   expect weeks_in("", [first.replace("01-08", "01-15"), second]) == "2026-W01 2026-W02"
 }
 
+const third = printed("2026-W03", "2026-01-22", "Ashford  8")
+
+// Gives `weeks_in` for each of the six orders that three files can come in.
+fn in_any_order(a: Str, b: Str, c: Str) -> Text {
+  var texts: List<Text> = [a, b]
+  if each(false, true) { texts.reverse() }
+  texts.insert(each(0..3), c)
+  weeks_in("", texts)
+}
+
+test "bulletins are put in week order, whatever order they come in" {
+  last_year = printed("2025-W52", "2026-01-08", "Ashford  70")
+  expect in_any_order(last_year, first, third) == "2025-W52 2026-W01 2026-W03"
+}
+
+test "a repeated week is refused wherever it comes" {
+  expect in_any_order(first, first.replace("Ashford  3", "Ashford  4"), third)
+    == "there are two bulletins for 2026-W01"
+  expect in_any_order(first, third, third) == "there are two bulletins for 2026-W03"
+}
+
+test "a date that's out of order is refused wherever it comes" {
+  refusal = in_any_order(first.replace("01-08", "01-16"), second, third)
+  expect refusal == "the dates of 2026-W01 and 2026-W02 are out of order"
+    or refusal == "the dates of 2026-W02 and 2026-W01 are out of order"
+}
+
 fn when_old_reader_says(totals: [(Text, Int?)]) -> Text {
   OldModule.read_totals.answer_next(Map.of_pairs(totals))
   weeks_in("", [first])

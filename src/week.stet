@@ -13,6 +13,10 @@ Week is Shown {
   fn text(self) -> Text { "{@year.zero_pad(4)}-W{@number.zero_pad(2)}" }
 }
 
+pub fn Week.is_before(self, other: Week) -> Bool {
+  @year < other.year or (@year == other.year and @number < other.number)
+}
+
 // Returns none if the year has no such week.
 pub fn Week.of(year: time.Year, number: WeekNumber) -> Week? {
   always_in_week_one = try Date.of(year, 1, 4)
@@ -38,6 +42,13 @@ expect Week.parse("2026-W01")?.sunday == Date.of(2026, 1, 4)
 expect Week.parse("2026-W53")?.sunday == Date.of(2027, 1, 3)
 expect Week.parse("2027-W01")?.sunday == Date.of(2027, 1, 10)
 expect Week.parse(each("2027-W53", "2026-W00", "2026-W1", "26-W01", "2026-01", "")) is none
+
+test "weeks are in the order of their Sundays" (year: time.Year, a: WeekNumber, b: WeekNumber) {
+  if Week.of(year, a) is some(first) and Week.of(min(year + each(0, 1), 9999), b) is some(second) {
+    expect first.is_before(second) == (first.sunday < second.sunday)
+    expect second.is_before(first) == (second.sunday < first.sunday)
+  }
+}
 
 test "a week reads back as it prints" (year: time.Year, number: WeekNumber) {
   if Week.of(year, number) is some(week) { expect Week.parse("{week}") == week }
