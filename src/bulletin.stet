@@ -23,8 +23,30 @@ pub fn Footnote.week(self) -> WeekNumber? {
 pub data Row { total: Count, footnotes: List<Footnote> = [] }
 
 // A district that's listed as having sent nothing has none for its row.
-pub data Bulletin { disease: Text, week: Week, published: Date, rows: Map<Text, Row?> }
-  where week.sunday < published
+pub type Bulletin {
+  pub readonly disease: Text,
+  pub readonly week: Week,
+  pub readonly published: Date,
+  pub readonly rows: Map<Text, Row?>,
+} where week.sunday < published
+  claim every _, row in @rows { row_looks_back(row, @week.number) }
+
+// Only an earlier week can be corrected, though the bulletin's own can be said to be missing.
+spec fn looks_back(footnote: Footnote, current: Int) -> Bool {
+  match footnote {
+    :late(number, _) | :revised(number, _) => number < current
+    :still_missing(number) => number <= current
+    :undated(_) => true
+  }
+}
+
+pub spec fn row_looks_back(row: Row?, current: Int) -> Bool {
+  if row is some(printed) {
+    every note in printed.footnotes { looks_back(note, current) }
+  } else {
+    true
+  }
+}
 
 // A district that isn't listed has no row either.
 pub fn Bulletin.row(self, district: Str) -> Row? { try @rows.get(district) }
@@ -101,6 +123,10 @@ fn Line.columns(self) -> List<Str> {
 type Definition { line: Line, footnote: Footnote, is_used: Bool = false }
 
 fn parse_body(lines: Lines, current: WeekNumber) -> Map<Text, Row?> {
+  claim if succeeds {
+    every _, row in result { row_looks_back(row, current) }
+  }
+
   body = lines.all[5..]
   if body.last()?.text != "END" { fail lines.cut_short() }
   end = body.size - 1
@@ -110,6 +136,9 @@ fn parse_body(lines: Lines, current: WeekNumber) -> Map<Text, Row?> {
   var definitions = parse_definitions(body[divider + 1..end], current)
   var rows = Map<Text, Row?>()
   for line in body[..divider] {
+    invariant every _, definition in definitions { looks_back(definition.footnote, current) }
+    invariant every _, row in rows { row_looks_back(row, current) }
+
     (district, row) = parse_row(line, edit definitions)
     if rows.has(district) { fail line.malformed("{district} is listed twice") }
     rows[district] = row
@@ -124,6 +153,10 @@ fn parse_body(lines: Lines, current: WeekNumber) -> Map<Text, Row?> {
 }
 
 fn parse_definitions(lines: [Line], current: WeekNumber) -> Map<Text, Definition> {
+  claim if succeeds {
+    every _, definition in result { looks_back(definition.footnote, current) }
+  }
+
   var definitions = Map<Text, Definition>()
   for line in lines {
     (mark, code) = line.text.cut(' ')
@@ -160,6 +193,16 @@ fn parse_amount(text: Str) -> Amount? {
 }
 
 fn parse_row(line: Line, edit definitions: Map<Text, Definition>) -> (Text, Row?) {
+  claim every mark, definition in definitions {
+    (old definitions).has(mark) and (old definitions)[mark].footnote == definition.footnote
+  }
+
+  claim if succeeds and result.1 is some(row) {
+    every note in row.footnotes {
+      any _, definition in old definitions { definition.footnote == note }
+    }
+  }
+
   (district, printed, marks) = match line.columns() {
     [district, ".."] => return (district, none)
     [district, printed] => (district, printed, List<Str>())

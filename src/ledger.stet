@@ -1,6 +1,6 @@
 // Turns one district's totals for one year into weekly counts.
 import time { Date }
-import ./bulletin { Bulletin, Footnote, Row }
+import ./bulletin { Bulletin, Footnote, Row, row_looks_back }
 import ./week { Week, WeekNumber }
 
 pub type Cases = Int where it >= 0
@@ -69,8 +69,15 @@ spec fn footnoted_cases(footnote: Footnote) -> Int {
   }
 }
 
-// `bulletins` are one year's, in the order of their weeks.
+pub spec fn in_week_order(bulletins: [Bulletin]) -> Bool {
+  every later, second in bulletins {
+    every first in bulletins[..later] { first.week.number < second.week.number }
+  }
+}
+
+// `bulletins` are one year's.
 pub fn Ledger.of(district: Str, bulletins: [Bulletin]) -> Ledger {
+  proved require in_week_order(bulletins)
   claim result.total == last_printed_total(district, bulletins)
   claim result.figures.size == (bulletins.last()?.week.number else 0)
 
@@ -95,7 +102,8 @@ pub fn Ledger.of(district: Str, bulletins: [Bulletin]) -> Ledger {
 }
 
 fn Ledger.post(edit self, bulletin: Bulletin, row: Row?) {
-  require @figures.size < bulletin.week.number
+  proved require @figures.size < bulletin.week.number
+  proved require row_looks_back(row, bulletin.week.number)
   claim @figures.size == bulletin.week.number
   claim @total == (row?.total else old @total)
   claim every number in 1..=53 {
@@ -189,6 +197,7 @@ fn own_figure(rest: Int, gap: Gap, is_still_missing: Bool) -> Figure {
 }
 
 fn Ledger.apply(edit self, bulletin: Bulletin, footnote: Footnote) {
+  proved require if footnote is :late(number, _) | :revised(number, _) { number <= @figures.size }
   claim @total == old @total + footnoted_cases(footnote)
   claim @figures.size == old @figures.size
   claim every index, figure in old @figures {

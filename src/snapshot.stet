@@ -39,6 +39,7 @@ spec fn has_account(all: [Account], year: Int, district: Str) -> Bool {
 }
 
 fn accounts_for_year(year: Int, bulletins: [Bulletin]) -> List<Account> {
+  proved require ledger.in_week_order(bulletins)
   claim every account in result {
     account.year == year
       and account.ledger.total == ledger.last_printed_total(account.district, bulletins)
