@@ -1,4 +1,6 @@
 // Turns one district's totals for one year into weekly counts.
+part ledger_rules
+
 import time { Date }
 import ./bulletin { Bulletin, Footnote, Row, row_looks_back }
 import ./week { Week, WeekNumber }
@@ -39,42 +41,6 @@ pub type Ledger {
   claim @figures.sum(figure => figure.cases() else 0) + @unassigned == @total
   claim @changes.sum(change => change.cases) == @total
 
-pub spec fn last_printed_total(district: Str, bulletins: [Bulletin]) -> Int {
-  last = bulletins.last() else return 0
-  last.row(district)?.total else last_printed_total(district, bulletins[..bulletins.size - 1])
-}
-
-// Whether a row stands for a report on its bulletin's own week.
-spec fn reports_own_week(bulletin: Bulletin, row: Row?) -> Bool {
-  row is some(printed) and not printed.footnotes.has(:still_missing(bulletin.week.number))
-}
-
-spec fn has_late_report(footnotes: [Footnote], number: Int) -> Bool {
-  any footnote in footnotes { footnote is :late(named, _) and named == number }
-}
-
-// Whether a bulletin shows that the district sent a report for a week.
-spec fn shows_report(bulletin: Bulletin, row: Row?, number: Int) -> Bool {
-  (bulletin.week.number == number and reports_own_week(bulletin, row))
-    or (row is some(printed) and has_late_report(printed.footnotes, number))
-}
-
-spec fn was_reported(figure: Figure) -> Bool { figure is :reported(_) | :unseparated }
-
-spec fn footnoted_cases(footnote: Footnote) -> Int {
-  match footnote {
-    :late(_, cases) => cases
-    :revised(_, cases) | :undated(cases) => cases
-    :still_missing(_) => 0
-  }
-}
-
-pub spec fn in_week_order(bulletins: [Bulletin]) -> Bool {
-  every later, second in bulletins {
-    every first in bulletins[..later] { first.week.number < second.week.number }
-  }
-}
-
 // `bulletins` are one year's.
 pub fn Ledger.of(district: Str, bulletins: [Bulletin]) -> Ledger {
   proved require in_week_order(bulletins)
@@ -111,6 +77,16 @@ fn Ledger.post(edit self, bulletin: Bulletin, row: Row?) {
       == ((number <= old @figures.size and was_reported((old @figures)[number - 1]))
         or shows_report(bulletin, row, number))
   }
+
+  // The bulletin's own week is reported or unseparated exactly as the rules say.
+  spec since = old @total_week else 0
+  spec is_any_lost = any number in since + 1..bulletin.week.number {
+    number > old @figures.size or (old @figures)[number - 1] is :no_bulletin
+  }
+
+  claim standing(@figures[@figures.size - 1])
+    == own_standing(row, bulletin.week.number, old @total, since, is_any_lost)
+  claim @total_week == if row is none { old @total_week } else { bulletin.week.number }
 
   // No footnote's cases are counted as new.
   claim if row is some(printed) and @figures[@figures.size - 1] is :reported(cases) {
@@ -173,6 +149,14 @@ type Gap =
   | lost_bulletin  // So may its cases, and its corrections in either direction.
 
 fn Ledger.gap_before(self, current: WeekNumber, footnotes: [Footnote]) -> Gap {
+  proved require @figures.size == current - 1
+  spec first = (@total_week else 0) + 1
+  claim (result is :lost_bulletin)
+    == any number in first..current { @figures[number - 1] is :no_bulletin }
+  claim result is :lost_bulletin
+    or (result is :accounted_for)
+      == every number in first..current { accounts_for(footnotes, number) }
+
   var gap = Gap.accounted_for
   for number in (@total_week else 0) + 1..current {
     if @figures[number - 1] is :no_bulletin { return :lost_bulletin }

@@ -1,0 +1,75 @@
+// The terms that the ledger's claims are stated in. They say what NOTES.md's rules make of a year's
+// bulletins, and are kept apart from the code so that one slip can't change both.
+part of ledger
+
+pub spec fn last_printed_total(district: Str, bulletins: [Bulletin]) -> Int {
+  last = bulletins.last() else return 0
+  last.row(district)?.total else last_printed_total(district, bulletins[..bulletins.size - 1])
+}
+
+// Whether a row stands for a report on its bulletin's own week.
+spec fn reports_own_week(bulletin: Bulletin, row: Row?) -> Bool {
+  row is some(printed) and not printed.footnotes.has(:still_missing(bulletin.week.number))
+}
+
+spec fn has_late_report(footnotes: [Footnote], number: Int) -> Bool {
+  any footnote in footnotes { footnote is :late(named, _) and named == number }
+}
+
+// Whether a bulletin shows that the district sent a report for a week.
+spec fn shows_report(bulletin: Bulletin, row: Row?, number: Int) -> Bool {
+  (bulletin.week.number == number and reports_own_week(bulletin, row))
+    or (row is some(printed) and has_late_report(printed.footnotes, number))
+}
+
+spec fn was_reported(figure: Figure) -> Bool { figure is :reported(_) | :unseparated }
+
+spec fn footnoted_cases(footnote: Footnote) -> Int {
+  match footnote {
+    :late(_, cases) => cases
+    :revised(_, cases) | :undated(cases) => cases
+    :still_missing(_) => 0
+  }
+}
+
+pub spec fn in_week_order(bulletins: [Bulletin]) -> Bool {
+  every later, second in bulletins {
+    every first in bulletins[..later] { first.week.number < second.week.number }
+  }
+}
+
+// A Figure whose count has no upper limit.
+spec type Standing = reported(Int) | no_report | no_bulletin | unseparated
+
+spec fn standing(figure: Figure) -> Standing {
+  match figure {
+    :reported(cases) => :reported(cases)
+    :no_report => :no_report
+    :no_bulletin => :no_bulletin
+    :unseparated => :unseparated
+  }
+}
+
+// Whether a footnote gives a silent week's count, or says that it isn't in the total.
+spec fn accounts_for(footnotes: [Footnote], number: Int) -> Bool {
+  has_late_report(footnotes, number)
+    or any note in footnotes { note is :still_missing(named) and named == number }
+}
+
+// What a row says of its own week. The district's previous total was `total`, in week `since`, and
+// `is_any_lost` says whether a bulletin is missing between the two.
+spec fn own_standing(
+  row: Row?,
+  current: WeekNumber,
+  total: Int,
+  since: Int,
+  is_any_lost: Bool,
+) -> Standing {
+  printed = row else return :no_report
+  if printed.footnotes.has(:still_missing(current)) { return :no_report }
+  if is_any_lost { return :unseparated }
+
+  rise = printed.total - total - printed.footnotes.sum(note => footnoted_cases(note))
+  is_all_its_own = every number in since + 1..current { accounts_for(printed.footnotes, number) }
+  if rise == 0 or (rise > 0 and is_all_its_own) { :reported(rise) } else { :unseparated }
+}
