@@ -49,7 +49,11 @@ pub spec fn row_looks_back(row: Row?, current: Int) -> Bool {
 }
 
 // A district that isn't listed has no row either.
-pub fn Bulletin.row(self, district: Str) -> Row? { try @rows.get(district) }
+pub fn Bulletin.row(self, district: Str) -> Row? {
+  claim result == if @rows.has(district) { @rows[district] } else { none }
+
+  try @rows.get(district)
+}
 
 pub data Malformed { line: Int, problem: Text }
 

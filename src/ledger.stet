@@ -53,9 +53,22 @@ pub fn Ledger.of(district: Str, bulletins: [Bulletin]) -> Ledger {
       == any bulletin in bulletins { shows_report(bulletin, bulletin.row(district), index + 1) }
   }
 
+  // Each week has exactly the status and the count that the rules give it.
+  claim follows_rules(result.figures, district, bulletins)
+
   var ledger = Ledger {}
   for at, bulletin in bulletins {
     invariant ledger.total == last_printed_total(district, bulletins[..at])
+    invariant ledger.figures.size == (bulletins[..at].last()?.week.number else 0)
+    invariant (ledger.total_week else 0) == last_total_week(district, bulletins[..at])
+    invariant every number in (ledger.total_week else 0) + 1..=53 {
+      (standing_at(ledger.figures, number) is :no_bulletin) == not has_week(bulletins[..at], number)
+    }
+
+    invariant every number in 1..=53 {
+      standing_at(ledger.figures, number) == week_standing(district, bulletins[..at], number)
+    }
+
     invariant every number in 1..=53 {
       (number <= ledger.figures.size and was_reported(ledger.figures[number - 1]))
         == any done in bulletins[..at] { shows_report(done, done.row(district), number) }
@@ -81,12 +94,18 @@ fn Ledger.post(edit self, bulletin: Bulletin, row: Row?) {
   // The bulletin's own week is reported or unseparated exactly as the rules say.
   spec since = old @total_week else 0
   spec is_any_lost = any number in since + 1..bulletin.week.number {
-    number > old @figures.size or (old @figures)[number - 1] is :no_bulletin
+    standing_at(old @figures, number) is :no_bulletin
   }
 
   claim standing(@figures[@figures.size - 1])
     == own_standing(row, bulletin.week.number, old @total, since, is_any_lost)
   claim @total_week == if row is none { old @total_week } else { bulletin.week.number }
+
+  // Each earlier week gets exactly the corrections that name it.
+  claim every number in 1..bulletin.week.number {
+    standing_at(@figures, number)
+      == corrected_by_row(standing_at(old @figures, number), number, row)
+  }
 
   // No footnote's cases are counted as new.
   claim if row is some(printed) and @figures[@figures.size - 1] is :reported(cases) {
@@ -118,6 +137,11 @@ fn Ledger.post(edit self, bulletin: Bulletin, row: Row?) {
   spec before = @figures
   for at, footnote in printed.footnotes {
     invariant @figures.size == before.size
+    invariant every number in 1..current {
+      standing_at(@figures, number)
+        == corrected_by_all(standing_at(before, number), number, printed.footnotes[..at])
+    }
+
     invariant @total == old @total + printed.footnotes[..at].sum(note => footnoted_cases(note))
     invariant every number in 1..=53 {
       (number <= @figures.size and was_reported(@figures[number - 1]))
@@ -186,6 +210,10 @@ fn Ledger.apply(edit self, bulletin: Bulletin, footnote: Footnote) {
   claim @figures.size == old @figures.size
   claim every index, figure in old @figures {
     @figures[index] == figure or footnote.week() == index + 1
+  }
+
+  claim every number in 1..=@figures.size {
+    standing_at(@figures, number) == corrected(standing_at(old @figures, number), number, footnote)
   }
 
   claim if footnote is :late(number, cases) {

@@ -73,3 +73,59 @@ spec fn own_standing(
   is_all_its_own = every number in since + 1..current { accounts_for(printed.footnotes, number) }
   if rise == 0 or (rise > 0 and is_all_its_own) { :reported(rise) } else { :unseparated }
 }
+
+// What a footnote makes of week `number`.
+spec fn corrected(was: Standing, number: Int, footnote: Footnote) -> Standing {
+  match footnote {
+    :late(named, cases) if named == number and was is :no_report | :no_bulletin => :reported(cases)
+    :revised(named, cases) if named == number and was is :reported(had) and had + cases >= 0 =>
+      :reported(had + cases)
+    else => was
+  }
+}
+
+spec fn corrected_by_all(was: Standing, number: Int, footnotes: [Footnote]) -> Standing {
+  last = footnotes.last() else return was
+  corrected(corrected_by_all(was, number, footnotes[..footnotes.size - 1]), number, last)
+}
+
+spec fn corrected_by_row(was: Standing, number: Int, row: Row?) -> Standing {
+  if row is some(printed) { corrected_by_all(was, number, printed.footnotes) } else { was }
+}
+
+// This is 0 if the district has had no total.
+spec fn last_total_week(district: Str, bulletins: [Bulletin]) -> Int {
+  last = bulletins.last() else return 0
+  if last.row(district) is not none { return last.week.number }
+  last_total_week(district, bulletins[..bulletins.size - 1])
+}
+
+spec fn has_week(bulletins: [Bulletin], number: Int) -> Bool {
+  any bulletin in bulletins { bulletin.week.number == number }
+}
+
+// What a year's bulletins say of one week: what its own bulletin did, with each later correction.
+spec fn week_standing(district: Str, bulletins: [Bulletin], number: Int) -> Standing {
+  last = bulletins.last() else return :no_bulletin
+  earlier = bulletins[..bulletins.size - 1]
+  row = last.row(district)
+  if number > last.week.number { return :no_bulletin }
+  if number < last.week.number {
+    return corrected_by_row(week_standing(district, earlier, number), number, row)
+  }
+
+  since = last_total_week(district, earlier)
+  is_any_lost = any between in since + 1..number { not has_week(earlier, between) }
+  own_standing(row, last.week.number, last_printed_total(district, earlier), since, is_any_lost)
+}
+
+// A week that the ledger hasn't reached has no bulletin yet.
+spec fn standing_at(figures: [Figure], number: Int) -> Standing {
+  if 1 <= number <= figures.size { standing(figures[number - 1]) } else { :no_bulletin }
+}
+
+pub spec fn follows_rules(figures: [Figure], district: Str, bulletins: [Bulletin]) -> Bool {
+  figures.size == (bulletins.last()?.week.number else 0) and every index, figure in figures {
+    standing(figure) == week_standing(district, bulletins, index + 1)
+  }
+}

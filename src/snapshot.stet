@@ -15,6 +15,14 @@ pub fn accounts(archive: Archive) -> List<Account> {
       )
   }
 
+  claim every account in result {
+    ledger.follows_rules(
+      account.ledger.figures,
+      account.district,
+      archive.bulletins.filter(bulletin => bulletin.week.year == account.year),
+    )
+  }
+
   claim every bulletin in archive.bulletins {
     every district, _ in bulletin.rows { has_account(result, bulletin.week.year, district) }
   }
@@ -43,6 +51,7 @@ fn accounts_for_year(year: Int, bulletins: [Bulletin]) -> List<Account> {
   claim every account in result {
     account.year == year
       and account.ledger.total == ledger.last_printed_total(account.district, bulletins)
+      and ledger.follows_rules(account.ledger.figures, account.district, bulletins)
   }
 
   claim every bulletin in bulletins {
