@@ -41,6 +41,13 @@ pub type Ledger {
   claim @figures.sum(figure => figure.cases() else 0) + @unassigned == @total
   claim @changes.sum(change => change.cases) == @total
 
+  // No case is in a week, or unassigned, without a change that says where it came from.
+  claim every number in 1..=53 { cases_at(@figures, number) == assigned_to(@changes, number) }
+  claim @changes.sum(change => unassigned_cases(change)) == @unassigned
+
+  // A bulletin's own week gets only new cases, and an earlier one only corrections.
+  claim every change in @changes { is_in_its_place(change) }
+
 // `bulletins` are one year's.
 pub fn Ledger.of(district: Str, bulletins: [Bulletin]) -> Ledger {
   proved require in_week_order(bulletins)
@@ -110,6 +117,13 @@ fn Ledger.post(edit self, bulletin: Bulletin, row: Row?) {
   // No footnote's cases are counted as new.
   claim if row is some(printed) and @figures[@figures.size - 1] is :reported(cases) {
     cases == printed.total - old @total - printed.footnotes.sum(note => footnoted_cases(note))
+  }
+
+  // A week is never given cases that could belong to an earlier one that had no total.
+  claim if @figures[@figures.size - 1] is :reported(cases) and cases > 0 {
+    every number in since + 1..bulletin.week.number {
+      row is some(printed) and any note in printed.footnotes { note.week() == number }
+    }
   }
 
   // An earlier week changes only if a footnote names it.
@@ -205,6 +219,7 @@ fn own_figure(rest: Int, gap: Gap, is_still_missing: Bool) -> Figure {
 }
 
 fn Ledger.apply(edit self, bulletin: Bulletin, footnote: Footnote) {
+  proved require @figures.size == bulletin.week.number - 1
   proved require if footnote is :late(number, _) | :revised(number, _) { number <= @figures.size }
   claim @total == old @total + footnoted_cases(footnote)
   claim @figures.size == old @figures.size

@@ -129,3 +129,25 @@ pub spec fn follows_rules(figures: [Figure], district: Str, bulletins: [Bulletin
     standing(figure) == week_standing(district, bulletins, index + 1)
   }
 }
+
+spec fn cases_at(figures: [Figure], number: Int) -> Int {
+  if standing_at(figures, number) is :reported(cases) { cases } else { 0 }
+}
+
+spec fn assigned_to(changes: [Change], number: Int) -> Int {
+  changes.sum(change => {
+    if change.kind is :new | :late | :revised and change.week == number { change.cases } else { 0 }
+  })
+}
+
+spec fn unassigned_cases(change: Change) -> Int {
+  if change.kind is :undated | :unplaceable | :unexplained { change.cases } else { 0 }
+}
+
+spec fn is_in_its_place(change: Change) -> Bool {
+  match change.kind {
+    :new => change.week == change.bulletin.number
+    :late | :revised | :unplaceable => change.week is some(named) and named < change.bulletin.number
+    :undated | :unexplained => change.week is none
+  }
+}

@@ -27,6 +27,9 @@ pub fn accounts(archive: Archive) -> List<Account> {
     every district, _ in bulletin.rows { has_account(result, bulletin.week.year, district) }
   }
 
+  // A district that was in twice would have its cases counted twice.
+  claim has_no_repeats(result)
+
   by_year = archive.bulletins.group_by(bulletin => bulletin.week.year)
   var all = List<Account>()
   for year, bulletins in by_year {
@@ -36,10 +39,20 @@ pub fn accounts(archive: Archive) -> List<Account> {
       }
     }
 
+    invariant has_no_repeats(all) and every account in all { not _rest.has(account.year) }
+
     all.append(accounts_for_year(year, bulletins))
   }
 
   all
+}
+
+spec fn has_no_repeats(all: [Account]) -> Bool {
+  every later, second in all {
+    every first in all[..later] {
+      first.year != second.year or first.district != second.district
+    }
+  }
 }
 
 spec fn has_account(all: [Account], year: Int, district: Str) -> Bool {
@@ -58,6 +71,8 @@ fn accounts_for_year(year: Int, bulletins: [Bulletin]) -> List<Account> {
     every district, _ in bulletin.rows { has_account(result, year, district) }
   }
 
+  claim has_no_repeats(result)
+
   districts(bulletins)
     .map(district => Account { year, district, ledger: Ledger.of(district, bulletins) })
 }
@@ -66,6 +81,8 @@ fn districts(bulletins: [Bulletin]) -> List<Text> {
   claim every bulletin in bulletins {
     every district, _ in bulletin.rows { result.has(district) }
   }
+
+  claim every later, name in result { not result[..later].has(name) }
 
   var names = Set<Text>()
   for at, bulletin in bulletins {
