@@ -34,6 +34,16 @@ Conflict is Shown {
   fn text(self) -> Text { @problem }
 }
 
+pub spec fn is_read_from(held: Bulletin, contents: [u8]) -> Bool {
+  bulletin.parse(contents) returns parsed and parsed == held
+}
+
+// Whether a file's bulletin is in the archive, or else is dated too late for it.
+pub spec fn Archive.has_taken(self, contents: [u8]) -> Bool {
+  (@as_of is some(date) and bulletin.publication_date(contents) is some(day) and day > date)
+    or any held in @bulletins { is_read_from(held, contents) }
+}
+
 // Adds a bulletin, unless it was published too late.
 pub fn Archive.add(edit self, contents: [u8]) {
   claim @as_of == old @as_of
@@ -52,8 +62,28 @@ pub fn Archive.add(edit self, contents: [u8]) {
     @bulletins.size == old @bulletins.size + 1
   }
 
-  // None gets in until the old reader has given the same totals.
-  claim if not identical(self, old self) { check_totals returned _ }
+  claim if succeeds { @has_taken(contents) }
+  claim if fails { identical(self, old self) }
+
+  // None is lost, and nothing else gets in.
+  claim every held in old @bulletins { @bulletins.has(held) }
+  claim every held in @bulletins { (old @bulletins).has(held) or is_read_from(held, contents) }
+
+  // None gets in until the old reader has given the same totals for the same text.
+  claim if not identical(self, old self) {
+    any OldModule.read_totals(text) returned totals {
+      text == contents.utf8_lossy()
+        and bulletin.parse(contents) returns parsed
+        and agree(parsed, totals)
+    }
+  }
+
+  // A sound bulletin is refused only if it contradicts one that's here.
+  claim if fails and bulletin.parse(contents) returns parsed {
+    check_totals failed or any held in @bulletins {
+      not can_precede(parsed, held) and not can_precede(held, parsed)
+    }
+  }
 
   if @as_of is some(date) and bulletin.publication_date(contents) is some(day) and day > date {
     return
@@ -68,7 +98,14 @@ pub fn Archive.add(edit self, contents: [u8]) {
 
 fn check_totals(parsed: Bulletin, contents: [u8]) {
   claim if succeeds {
-    any OldModule.read_totals(_) returned totals { agree(parsed, totals) }
+    any OldModule.read_totals(text) returned totals {
+      text == contents.utf8_lossy() and agree(parsed, totals)
+    }
+  }
+
+  claim if fails {
+    OldModule.read_totals failed
+      or any OldModule.read_totals(_) returned totals { not agree(parsed, totals) }
   }
 
   old_totals = OldModule.read_totals(contents.utf8_lossy()) catch e {
