@@ -34,8 +34,12 @@ Conflict is Shown {
   fn text(self) -> Text { @problem }
 }
 
+spec fn is_among(wanted: Bulletin, bulletins: [Bulletin]) -> Bool {
+  any held in bulletins { identical(held, wanted) }
+}
+
 pub spec fn is_read_from(held: Bulletin, contents: [u8]) -> Bool {
-  bulletin.parse(contents) returns parsed and parsed == held
+  bulletin.parse(contents) returns parsed and identical(parsed, held)
 }
 
 // Whether a file's bulletin is in the archive, or else is dated too late for it.
@@ -66,8 +70,10 @@ pub fn Archive.add(edit self, contents: [u8]) {
   claim if fails { identical(self, old self) }
 
   // None is lost, and nothing else gets in.
-  claim every held in old @bulletins { @bulletins.has(held) }
-  claim every held in @bulletins { (old @bulletins).has(held) or is_read_from(held, contents) }
+  claim every held in old @bulletins { is_among(held, @bulletins) }
+  claim every held in @bulletins {
+    is_among(held, old @bulletins) or is_read_from(held, contents)
+  }
 
   // None gets in until the old reader has given the same totals for the same text.
   claim if not identical(self, old self) {

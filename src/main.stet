@@ -32,17 +32,61 @@ Cutoff is cli.Cli { as_of as "--as-of DATE" }
 // Input that could be read, but can't be used.
 type BadInput { message: Text }
 
+spec fn names_a_bulletin(name: [u8]) -> Bool {
+  name is [first, .., '.', 't' | 'T', 'x' | 'X', 't' | 'T'] and first != '.'
+}
+
 fn is_bulletin_name(name: Str) -> Bool {
+  claim result == names_a_bulletin(name.bytes)
+
   name.lower_ascii().ends_with(".txt") and not name.starts_with(".")
+}
+
+fn file_in(folder: Path, name: Str) -> Path { "{folder}/{name}" }
+
+spec fn has_all(loaded: Archive, folder: Path, names: [Text]) -> Bool {
+  every name in names {
+    if names_a_bulletin(name.bytes) {
+      any io.read(path, _) returned contents {
+        path == file_in(folder, name) and loaded.has_taken(contents)
+      }
+    }
+  }
+}
+
+spec fn has_only_what_was_read(loaded: Archive) -> Bool {
+  every held in loaded.bulletins {
+    any io.read(_, _) returned contents { archive.is_read_from(held, contents) }
+  }
 }
 
 fn load(folder: Path, as_of: Date?) -> Archive {
   claim if succeeds { result.as_of == as_of }
 
+  // Every bulletin in the folder is in the archive, unless it's dated too late.
+  claim if succeeds {
+    any io.list_names(listed) returned all { listed == folder and has_all(result, folder, all) }
+  }
+
+  // Nothing else is, and no other file is read.
+  claim if succeeds { has_only_what_was_read(result) }
+  claim before io.read(path, _) {
+    any io.list_names(_) returned all {
+      any name in all {
+        names_a_bulletin(name.bytes) and path == file_in(folder, name)
+      }
+    }
+  }
+
   var loaded = Archive.new(as_of)
-  for name in io.list_names(folder) {
+  names = io.list_names(folder)
+  for at, name in names {
+    invariant loaded.as_of == as_of
+    invariant has_all(loaded, folder, names[..at])
+    invariant has_only_what_was_read(loaded)
+
     if not is_bulletin_name(name) { continue }
-    contents = io.read("{folder}/{name}")
+    contents = io.read(file_in(folder, name))
     loaded.add(contents) catch e { fail BadInput { message: "{name}: {e}" } }
   }
 

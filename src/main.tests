@@ -118,6 +118,60 @@ test "bad input is named, and no table is printed" with scenarios {
   })
 }
 
+test is_bulletin_name {
+  "2026-W01.txt" => true
+  "2026-W01.TXT" => true
+  "a.b.Txt"      => true
+  ".draft.txt"   => false
+  ".txt"         => false
+  "1.txt.bak"    => false
+  "1txt"         => false
+  ""             => false
+}
+
+const third = printed("2026-W03", "2026-01-22", "Ashford  10")
+
+test "a .txt file is read in any letter case, but not if it's hidden or in a subfolder"
+    with scenarios {
+  with_tool(() => {
+    before = run_command("totals in").stdout
+    write_file("in/._1.txt", "damaged")
+    write_file("in/.3.txt", third)
+    write_file("in/old/3.txt", third)
+    expect run_command("totals in") == CommandResult { stdout: before }
+
+    write_file("in/3.TXT", third)
+    expect run_command("totals in") == prints("{before}2026-W03,2026-01-22,Ashford,reported,10")
+  })
+}
+
+test "a file that might be an early bulletin stops a snapshot if it can't be read" with scenarios {
+  with_tool(() => {
+    command = "snapshot in --as-of 2026-01-08"
+    write_file("in/3.txt", third.replace("01-22", "01-2?"))
+    expect run_command(command)
+      == refuses(1, "3.txt: line 4: expected Published: and a date such as 2026-02-19")
+
+    write_file("in/3.txt", "")
+    expect run_command(command) == refuses(1, "3.txt: line 1: the bulletin doesn't finish with END")
+  })
+}
+
+test "a repeated week is refused, however far apart its files are" with scenarios {
+  with_tool(() => {
+    write_file("in/3.txt", third)
+    write_file("in/4.txt", first)
+    expect run_command("snapshot in") == refuses(1, "4.txt: there are two bulletins for 2026-W01")
+  })
+}
+
+test "a folder with no bulletins is an error" with scenarios {
+  with_tool(() => {
+    write_file("other/notes.md", "Hello")
+    expect run_command("snapshot other") == refuses(1, "the folder has no bulletins")
+  })
+}
+
 const counts = """
   year,bulletin,district,week,cases,published
   2026,1,Ashford,1,3,2026-01-09
