@@ -107,6 +107,8 @@ fn compose(counts: Str, disease: Str) -> List<Document> {
 // A published bulletin is history, so none is ever replaced. One that's already as it should be is
 // left alone, which lets a second run finish an interrupted one.
 fn save(documents: [Document], folder: Path) {
+  claim never uses files except [files.read, io.make_folders, io.lock, io.save_new]
+
   io.make_folders(folder)
   _lock = io.lock("{folder}/")
   var unsaved = List<Document>()
@@ -122,7 +124,22 @@ fn save(documents: [Document], folder: Path) {
   for document in unsaved { io.save_new("{folder}/{document.name}", document.text) }
 }
 
+// Whether an archive is of the folder and the date that a command asks for.
+spec fn is_asked_for(command: Command, given: Archive) -> Bool {
+  command is :snapshot(folder, cutoff)
+      | :delays(folder, cutoff)
+      | :changes(folder, cutoff)
+      | :totals(folder, cutoff)
+    and given.as_of == cutoff.as_of
+    and any load(from, _) returned loaded { from == folder.path() and identical(loaded, given) }
+}
+
 fn run(command: Command) {
+  claim before tables.weekly_counts(given) { is_asked_for(command, given) }
+  claim before tables.reporting_delays(given) { is_asked_for(command, given) }
+  claim before tables.changes(given) { is_asked_for(command, given) }
+  claim before tables.totals(given) { is_asked_for(command, given) }
+
   output = match command {
     :snapshot(folder, cutoff) => tables.weekly_counts(load(folder.path(), cutoff.as_of))
     :delays(folder, cutoff) => tables.reporting_delays(load(folder.path(), cutoff.as_of))
