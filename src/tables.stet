@@ -13,6 +13,8 @@ fn start_table(columns: [Text]) -> csv.Writer {
 }
 
 fn cell(number: Int?) -> Text {
+  claim result.is_empty() == (number is none)
+
   if number is some(known) { "{known}" } else { "" }
 }
 

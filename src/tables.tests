@@ -1,0 +1,130 @@
+// Checks the rules on the printed tables, for bulletins that needn't make sense: their totals rise
+// and fall at random, their footnotes may not fit, and some are missing or postponed.
+import time { Date }
+import ./samples { printed }
+import ./week { Week }
+
+type Few = Int where 0 <= it <= 5
+type Code = late(Few, Few) | revised(Few, Few) | undated(Few) | still_missing(Few)
+type Listing = unlisted | silent | total(Few, Code?)
+type Issue { is_lost: Bool, is_postponed: Bool, north: Listing, south: Listing }
+type Issues = List<Issue> where it.size <= 12
+
+// The first six issues are for 2026, and the rest are for 2027.
+fn week_at(index: Int) -> Week {
+  Week.of(2026 + index / 6, index % 6 + 1) else panic("that's a week")
+}
+
+// A postponed bulletin comes out with the next one.
+fn date_at(index: Int, is_postponed: Bool = false) -> Date {
+  week_at(index).sunday.plus_days(if is_postponed { 8 } else { 1 }) else panic("that's a date")
+}
+
+// A code that would name too late a week is left out.
+fn code_text(code: Code?, current: Int) -> Text? {
+  match try code {
+    :late(back, cases) if back + 1 < current => "L W0{current - back - 1} {cases}"
+    :revised(back, cases) if back + 1 < current =>
+      "R W0{current - back - 1} {if cases < 3 { "-{cases + 1}" } else { "+{cases - 2}" }}"
+    :undated(cases) => "U -{cases}"
+    :still_missing(back) if back < current => "N W0{current - back}"
+    else => none
+  }
+}
+
+fn text_of(index: Int, issue: Issue) -> Text {
+  week = week_at(index)
+  var rows = "", footnotes = ""
+  for (district, listing) in [("north", issue.north), ("south", issue.south)] {
+    if listing is :silent { rows.add("{district}  ..\n") }
+    :total(total, code) = listing else continue
+    if code_text(code, week.number) is some(text) {
+      rows.add("{district}  {total}  {district}\n")
+      footnotes.add("{district}  {text}\n")
+    } else {
+      rows.add("{district}  {total}\n")
+    }
+  }
+
+  printed("{week}", "{date_at(index, issue.is_postponed)}", rows, footnotes)
+}
+
+fn archive_of(issues: [Issue], as_of: Date? = none) -> Archive {
+  var archive = Archive.new(as_of)
+  for index, issue in reverse issues {
+    if not issue.is_lost { archive.add(text_of(index, issue)) }
+  }
+
+  archive
+}
+
+// No cell in these tables has a comma or a quote.
+fn rows_of(table: Str) -> List<List<Text>> {
+  table.lines()[1..].map(line => line.split(',').map(cell => "{cell}"))
+}
+
+fn number_in(cell: Str) -> Int { cell.to_int() else panic("expected a number") }
+
+test "the printed counts add up to the last total, and agree with the changes" (issues: Issues) {
+  archive = archive_of(issues)
+  year = each(2026, 2027)
+  district = each("north", "south")
+  var last_total: Int? = none
+  for index, issue in issues {
+    listing = if district == "north" { issue.north } else { issue.south }
+    if not issue.is_lost and week_at(index).year == year and listing is :total(total, _) {
+      last_total = total
+    }
+  }
+
+  rows = rows_of(weekly_counts(archive)).filter(row => row[0] == "{year}" and row[1] == district)
+  listed = rows_of(changes(archive)).filter(row => row[0] == "{year}" and row[1] == district)
+  expect rows.sum(row => row[4].to_int() else 0) == (last_total else 0)
+  expect rows.count(row => row[3] == "unassigned") == if last_total is none { 0 } else { 1 }
+  for row in rows {
+    expect (row[4] != "") == (row[3] is "reported" | "unassigned")
+    own = listed.filter(change => {
+      if change[4] is "new" | "late" | "revised" { change[5] == row[2] } else { row[2] == "" }
+    })
+
+    expect own.sum(change => number_in(change[6])) == (row[4].to_int() else 0)
+    if row[2] != "" { expect own.is_empty() == (row[3] != "reported") }
+  }
+}
+
+test "the delays are those of the listed changes, going by their dates" (issues: Issues) {
+  archive = archive_of(issues)
+  by_delay = rows_of(changes(archive)).group_by(change => {
+    if change[4] is not "new" | "late" | "revised" { return "unknown" }
+    week = Week.parse("{change[0]}-W0{change[5]}") else panic("expected a week")
+    published = Date.parse(change[3]) else panic("expected a date")
+    "{(time.days_between(week.sunday, published) - 1) / 7}"
+  })
+
+  rows = rows_of(reporting_delays(archive))
+  expect by_delay.all((delay, _) => rows.any(row => row[0] == delay))
+  for row in rows {
+    listed = by_delay.get(row[0]) else []
+    cases = listed.map(change => number_in(change[6]))
+    expect row[1..5].map(cell => number_in(cell)) == [
+      listed.count(change => change[4] is "new" | "late"),
+      cases.sum(amount => max(amount, 0)),
+      cases.sum(amount => max(-amount, 0)),
+      cases.sum(),
+    ]
+  }
+}
+
+test "each table is what it would be if no later bulletin existed" (issues: Issues, now: u8) {
+  today = date_at(Int(now) % 12).plus_days(each(-1, 0)) else panic("that's a date")
+  var then = copy issues[..]
+  for index, edit issue in then {
+    if date_at(index, issue.is_postponed) > today { issue.is_lost = true }
+  }
+
+  (cut_off, complete) = (archive_of(issues, today), archive_of(then))
+  expect weekly_counts(cut_off) == weekly_counts(complete)
+  expect reporting_delays(cut_off) == reporting_delays(complete)
+  expect changes(cut_off) == changes(complete)
+  expect totals(cut_off) == totals(complete)
+}
