@@ -1,3 +1,4 @@
+import ./old_module { Report }
 import ./samples { printed }
 
 const first = printed("2026-W01", "2026-01-08", "Ashford  3\nBrook End  ..")
@@ -78,4 +79,31 @@ test "any difference from the old reader's totals is refused" {
 test "a bulletin that the old reader can't read is refused" {
   expect weeks_in("", [printed("2026-W01", "2026-01-08", "Ashford  3  *", "*  U +1")])
     == "the old reader refuses it: can't read the row 'Ashford  3  *'"
+}
+
+test "both readers take a byte-order mark, CR LF and trailing spaces" {
+  expect weeks_in("", ["\u{feff}" + first.replace("\n", " \r\n")]) == "2026-W01"
+}
+
+// Has Python print a bulletin with this name for its disease and its one district, and reads it.
+fn names_read_back(name: Str) -> List<Text> {
+  report = Report { year: 2026, bulletin: 1, district: name, week: 1, cases: 3, published: none }
+  var archive = Archive.new(none)
+  for document in OldModule.write_bulletins(name, [report]) { archive.add(document.text) }
+  [archive.bulletins[0].disease] + archive.bulletins[0].rows.keys()
+}
+
+test "a name that looks like part of the layout reads back" {
+  name =
+    each("END", "Footnotes", "..", "12", "A 3", "\u{feff}A", "A\u{2028}B", "A\u{85}B", "\u{a0}")
+  expect names_read_back(name) == [name, name]
+}
+
+test "any name that Python prints reads back" (name: Text) {
+  names = names_read_back(name) catch old_module.Rejected { reason } {
+    expect reason.ends_with("is blank, or has stray spaces or control characters")
+    return
+  }
+
+  expect names == [name, name]
 }

@@ -69,6 +69,33 @@ test "a damaged footnote is refused" {
   expect problem_after("Footnotes", "") == "line 16: expected Footnotes before END"
 }
 
+test "the date comes whole from the heading, and from nowhere else" {
+  expect publication_date(sample.replace("01-22", each("01-220", "01-22 or 29", "01-2"))) is none
+  expect Date.of(2026, 1, 22) == publication_date(sample.replace("Carrow", "Published: 2026-01-19"))
+}
+
+test "nothing on a row or a footnote is passed over" {
+  expect problem_after("a,b,c", "a,b  c")
+    == "line 7: expected a district, a total and any marks, two spaces apart"
+  expect problem_after("R W01 +3", each("R W01 +3 000", "L W01 3 000", "U +3 W01", "N W01 W02"))
+    == "line 12: expected a code such as L W02 4, R W02 +3, U -1 or N W02"
+}
+
+test "a change has a sign, and a count has none" {
+  expect problem_after("R W01 +3", each("U 3", "L W01 +3"))
+    == "line 12: expected a code such as L W02 4, R W02 +3, U -1 or N W02"
+  expect problem_after("14", "+14")
+    == "line 7: expected a total of up to nine digits, or .. with no marks"
+}
+
+test "a row can't say two things about one week, nor a bulletin about one district" {
+  expect problem_after("R W01 +3", each("R W02 +3", "L W02 5", "N W02"))
+    == "line 7: footnote b covers the same week as another, or is a second U"
+  expect problem_after("R W01 +3", "U +3")
+    == "line 7: footnote c covers the same week as another, or is a second U"
+  expect problem_after("Carrow", "Brook End") == "line 9: Brook End is listed twice"
+}
+
 test "a bulletin that's cut off anywhere is refused" {
   for size in 0..sample.size { expect parse(sample.bytes[..size]) fails Malformed { .. } }
 }

@@ -103,6 +103,8 @@ test "delays says how much was known after each week" with scenarios {
 
     write_file("quiet/1.txt", printed("2026-W01", "2026-01-08", "Ashford  0"))
     expect run_command("delays quiet").stdout.lines()[1] == "0,1,0,0,0,"
+    write_file("quiet/1.txt", printed("2026-W01", "2026-01-08", "Ashford  1"))
+    expect run_command("delays quiet").stdout.lines()[1] == "0,1,1,0,1,100.0"
   })
 }
 

@@ -62,20 +62,28 @@ class Bulletins(unittest.TestCase):
         self.assertIn("Published: 2026-01-20", bulletins[1][1])
 
     def test_impossible_reports_are_refused(self):
-        day = datetime.date(2026, 1, 4)
+        day, late = datetime.date(2026, 1, 4), datetime.date(2026, 1, 20)
         for message, *rows in [
             ("has no week 54", (54, "A", 1, 1)),
             ("can't report on week 2", (1, "A", 2, 1)),
+            ("can't report on week 0", (1, "A", 0, 1)),
             ("total would be -1", (1, "A", None, -1)),
             ("total would be 1000000000", (1, "A", 1, 10**9)),
             ("nine digits", (1, "A", 1, 10**9), (1, "A", None, -1)),
             ("week 1 would have -1", (1, "A", 1, 1), (2, "A", 2, 5), (2, "A", 1, -2)),
             ("stray spaces", (1, "A  B", 1, 1)),
             ("within its week", (1, "A", 1, 1, day)),
+            ("before the previous", (1, "A", 1, 1, late), (2, "A", 2, 1, late.replace(day=19))),
             ("more than one", (1, "A", 1, 1, day), (1, "B", 1, 1, day.replace(day=9))),
         ]:
             with self.subTest(message), self.assertRaisesRegex(ValueError, message):
                 write(*rows)
+
+    def test_names_that_would_not_read_back_are_refused(self):
+        for name in ["", " A", "A ", "A  B", "A\nB", "A\r", "A\tB", "A\x7f"]:
+            for disease, district in [(name, "A"), ("Measles", name)]:
+                with self.subTest(name), self.assertRaisesRegex(ValueError, "the name"):
+                    write_bulletins(disease, [Report(2026, 1, district, 1, 1)])
 
     def test_damaged_bulletins_are_refused(self):
         for text in ["", THIRD_WEEK.replace("14", "l4"), THIRD_WEEK.replace("Carrow", "Ashford")]:
