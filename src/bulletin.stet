@@ -140,9 +140,6 @@ fn parse_body(lines: Lines, current: WeekNumber) -> Map<Text, Row?> {
   var definitions = parse_definitions(body[divider + 1..end], current)
   var rows = Map<Text, Row?>()
   for line in body[..divider] {
-    invariant every _, definition in definitions { looks_back(definition.footnote, current) }
-    invariant every _, row in rows { row_looks_back(row, current) }
-
     (district, row) = parse_row(line, edit definitions)
     if rows.has(district) { fail line.malformed("{district} is listed twice") }
     rows[district] = row

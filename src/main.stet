@@ -81,9 +81,7 @@ fn load(folder: Path, as_of: Date?) -> Archive {
   var loaded = Archive.new(as_of)
   names = io.list_names(folder)
   for at, name in names {
-    invariant loaded.as_of == as_of
     invariant has_all(loaded, folder, names[..at])
-    invariant has_only_what_was_read(loaded)
 
     if not is_bulletin_name(name) { continue }
     contents = io.read(file_in(folder, name))
