@@ -34,6 +34,7 @@
   two U footnotes, a number over 999,999,999, or no END.
 - A .txt file whose date can't be read stops every snapshot, since it might belong in any of them.
   Hidden files and subfolders' files are ignored.
+- The .txt may be in capitals. A subfolder whose name ends that way is an error.
 - A date by which nothing had been published is an error, and not an empty table.
 - `write` prints a bulletin for every week from a year's first to its last in the counts. It never
   replaces one, and writes nothing if one that's there is different.

@@ -69,21 +69,42 @@ corrections are still to come.
 defaults to the Thursday after the bulletin's week.
 
 ## What's proved
-- A bulletin dated after the snapshot has no effect on the archive that the tables are made from,
-  even if the rest of it is damaged. Every earlier one is added or else refused.
-- No bulletin enters that archive unless the old reader gave the same districts and totals.
-- Every listed district gets weekly counts, which with its unassigned corrections add up exactly to
-  its last printed total for that year.
+Every table is made from an archive of bulletins. Of that archive:
+- It's of the folder and the date that the command was given. Every .txt file there that isn't
+  hidden is in it, unless it's dated later, or else the command fails. Nothing else is in it.
+- A bulletin dated after the snapshot has no effect on it, even if the rest of its text is damaged.
+- No bulletin enters it unless the old reader gave the same districts and totals for the same text.
+- Its bulletins are about one disease, one to a week, in the order of both their weeks and their
+  dates. A well-formed one is refused only if it would break that, or if the old reader refuses it
+  or disagrees.
+
+Of the numbers that `snapshot`, `changes` and `delays` are printed from:
+- Every listed district gets one set of weekly counts for a year, which with its unassigned
+  corrections add up exactly to its last printed total.
 - A week is `reported` or `unseparated` exactly when some bulletin shows a report for it. So a
   failure to report never becomes a zero, and a zero never becomes a failure to report.
 - A footnote's cases are never counted as new, and an earlier week changes only if a footnote names
-  it. A late report or a revision that fits its week changes that week by exactly its amount.
+  it. A week's count is its first report plus each revision that fits it, and is never negative.
+- Nothing is guessed. A week that a district reported on time is `unseparated` exactly when the
+  part of the change that no footnote explains is a fall, or is a rise after a silent week with no
+  L or N footnote, or when a bulletin since the district's last total is missing.
+- A week is `no_bulletin` exactly when its bulletin is missing and no late report has filled it.
+- The changes that are assigned to a week add up to its count, and the others to what's unassigned.
 
-The last two are proved of the code that works through one district's year. That it gets the
-bulletins in week order, and that no week is negative, are checked at run time.
+The compiler also checks that `write` saves its bulletins by calls that can't replace a file.
 
-Only tested are: reading the folder, the text of a bulletin (its date included) and the command
-line, refusing contradictory bulletins, deciding when a week is `unseparated` or `no_bulletin`, the
-delays, printing the tables, and all of the Python. The tests have Python print bulletins from
-generated reports, and expect the snapshots to give those back. Thirty years of 1,000 districts
-(55 MB) take about 5 seconds and 700 MB to read.
+**Where the proofs stop.** They start from what the parser makes of a bulletin, its date included,
+and end before the CSV is written. Of the parser, it's proved only that a correction names an
+earlier week, and that a bulletin has the date by which it was let in. The proofs don't rule out a
+panic: indexes and arithmetic that the compiler can't show to be safe are checked at run time.
+
+**Only tested** are reading a bulletin's text and the command line, the bulletin and date that each
+change is listed under, the delays, printing the tables, and all of the Python. There are three
+kinds of generated test:
+- Python prints bulletins from generated reports, and the snapshots have to give those back.
+- Years with known counts are printed with unexplained silences and missing bulletins, and every
+  count that's given has to be the true one.
+- Bulletins are drawn at random, and the printed tables have to add up, agree with each other, and
+  show nothing of a later bulletin.
+
+Thirty years of 1,000 districts (55 MB) take about 5 seconds and 700 MB to read.
