@@ -79,6 +79,28 @@ test "totals start again in a new year, and a missing bulletin is shown" with sc
   })
 }
 
+test "a total that was only carried forward isn't a zero once a footnote says so" with scenarios {
+  with_tool(() => {
+    write_file("carried/1.txt", printed("2026-W01", "2026-01-08", "Ashford  3"))
+    write_file("carried/2.txt", printed("2026-W02", "2026-01-15", "Ashford  3"))
+    write_file("carried/3.txt", printed("2026-W03", "2026-01-22", "Ashford  8  a", "a  N W02"))
+    write_file("carried/4.txt", printed("2026-W04", "2026-01-29", "Ashford  13  a", "a  L W02 4"))
+    week_two = ["15", "22", "29"].map(day => {
+      "{run_command("snapshot carried --as-of 2026-01-{day}").stdout.lines()[2]}"
+    })
+
+    expect week_two
+      == ["2026,Ashford,2,reported,0", "2026,Ashford,2,no_report,", "2026,Ashford,2,reported,4"]
+    expect run_command("delays carried") == prints("""
+      weeks_late,reports,added,withdrawn,net,percent_known
+      0,3,9,0,9,69.2
+      1,0,0,0,0,69.2
+      2,1,4,0,4,100.0
+      unknown,0,0,0,0,
+      """)
+  })
+}
+
 test "changes says where each case came from" with scenarios {
   with_tool(() => {
     expect run_command("changes in") == prints("""
