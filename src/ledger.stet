@@ -54,10 +54,9 @@ pub fn Ledger.of(district: Str, bulletins: [Bulletin]) -> Ledger {
   claim result.total == last_printed_total(district, bulletins)
   claim result.figures.size == (bulletins.last()?.week.number else 0)
 
-  // A week is shown as reported exactly when some bulletin says that it was.
+  // A week is shown as reported exactly when the last bulletin to speak of it says that it was.
   claim every index, figure in result.figures {
-    was_reported(figure)
-      == any bulletin in bulletins { shows_report(bulletin, bulletin.row(district), index + 1) }
+    was_reported(figure) == last_word_is_report(district, bulletins, index + 1)
   }
 
   // Each week has exactly the status and the count that the rules give it.
@@ -78,7 +77,7 @@ pub fn Ledger.of(district: Str, bulletins: [Bulletin]) -> Ledger {
 
     invariant every number in 1..=53 {
       (number <= ledger.figures.size and was_reported(ledger.figures[number - 1]))
-        == any done in bulletins[..at] { shows_report(done, done.row(district), number) }
+        == last_word_is_report(district, bulletins[..at], number)
     }
 
     ledger.post(bulletin, bulletin.row(district))

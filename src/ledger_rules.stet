@@ -22,6 +22,20 @@ spec fn shows_report(bulletin: Bulletin, row: Row?, number: Int) -> Bool {
     or (row is some(printed) and has_late_report(printed.footnotes, number))
 }
 
+// Whether a row says that the district has sent no report for a week.
+spec fn denies_report(row: Row?, number: Int) -> Bool {
+  row is some(printed)
+    and any note in printed.footnotes { note is :still_missing(named) and named == number }
+}
+
+// The last bulletin to say whether a district reported for a week is the one to believe.
+spec fn last_word_is_report(district: Str, bulletins: [Bulletin], number: Int) -> Bool {
+  last = bulletins.last() else return false
+  if denies_report(last.row(district), number) { return false }
+  shows_report(last, last.row(district), number)
+    or last_word_is_report(district, bulletins[..bulletins.size - 1], number)
+}
+
 spec fn was_reported(figure: Figure) -> Bool { figure is :reported(_) | :unseparated }
 
 spec fn footnoted_cases(footnote: Footnote) -> Int {
