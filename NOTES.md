@@ -25,6 +25,8 @@
 - A fall that no footnote explains is unassigned, and its week is `unseparated`.
 - A footnote is unassigned if it revises a week with no count, would make a count negative, or is a
   late report for a week that was already reported.
+- An N footnote for a week that looked reported makes it `no_report` from then on. Any cases that it
+  had are unassigned, it no longer counts in the delays, and an L footnote can fill it.
 - A district that a bulletin leaves out is treated as having sent nothing.
 - A year's rows end at its latest bulletin. A district with no total yet has no `unassigned` row.
 - Districts are matched by their exact names, which go into the CSV unaltered, even if a spreadsheet

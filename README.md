@@ -37,7 +37,7 @@ that's damaged or contradictory, and 2 for a wrong option or a file that can't b
 | Status | Meaning |
 |-|-|
 | `reported` | The week's count, with its corrections so far. It may be 0. |
-| `no_report` | The bulletins show no count from the district for this week. |
+| `no_report` | The bulletins show no count from the district for this week, or say that it sent none. |
 | `no_bulletin` | The week's bulletin isn't in the folder. |
 | `unseparated` | The district reported, but this week's share of the change in its total can't be told. |
 | `unassigned` | Not a week: the part of the total that can't be put in any. |
@@ -46,7 +46,8 @@ that's damaged or contradictory, and 2 for a wrong option or a file that can't b
 
 **`changes`** lists each change in a total, with its bulletin and its week. The kinds `new`, `late`
 and `revised` go to that week. The rest are unassigned: `undated` footnotes, `unplaceable` ones that
-don't fit their week, and `unexplained` rises or falls.
+don't fit their week, `unexplained` rises or falls, and `retracted` counts, whose week a later
+footnote said had no report.
 
 **`delays`** shows how late the cases appeared, as in `tmp/main delays tmp/measles`:
 
@@ -81,11 +82,11 @@ Every table is made from an archive of bulletins. Of that archive:
 Of the numbers that `snapshot`, `changes` and `delays` are printed from:
 - Every listed district gets one set of weekly counts for a year, which with its unassigned
   corrections add up exactly to its last printed total.
-- A week is `reported` or `unseparated` exactly when some bulletin shows a report for it. So a
-  failure to report never becomes a zero, and a zero never becomes a failure to report.
+- A week is `reported` or `unseparated` exactly when a bulletin shows a report for it, and no later
+  N footnote denies that. So a failure to report never becomes a zero, nor a zero a failure to report.
 - A footnote's cases are never counted as new, and an earlier week changes only if a footnote names
-  it. A week's count is its first report plus each revision that fits it, and is never negative.
-- Nothing is guessed. A week that a district reported on time is `unseparated` exactly when the
+  it. A week's count is the report that stands plus each revision that fits it, and is never negative.
+- Nothing is guessed. A week whose on-time report stands is `unseparated` exactly when the
   part of the change that no footnote explains is a fall, or is a rise after a silent week with no
   L or N footnote, or when a bulletin since the district's last total is missing.
 - A week is `no_bulletin` exactly when its bulletin is missing and no late report has filled it.

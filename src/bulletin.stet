@@ -30,6 +30,7 @@ pub type Bulletin {
   pub readonly rows: Map<Text, Row?>,
 } where week.sunday < published
   claim every _, row in @rows { row_looks_back(row, @week.number) }
+  claim every _, row in @rows { names_weeks_once(row) }
 
 // Only an earlier week can be corrected, though the bulletin's own can be said to be missing.
 spec fn looks_back(footnote: Footnote, current: Int) -> Bool {
@@ -45,6 +46,17 @@ pub spec fn row_looks_back(row: Row?, current: Int) -> Bool {
     every note in printed.footnotes { looks_back(note, current) }
   } else {
     true
+  }
+}
+
+// No row says two things about one week, so the order of its footnotes doesn't matter.
+pub spec fn names_weeks_once(row: Row?) -> Bool {
+  if row is some(printed) { has_distinct_weeks(printed.footnotes) } else { true }
+}
+
+spec fn has_distinct_weeks(footnotes: [Footnote]) -> Bool {
+  every later, second in footnotes {
+    every first in footnotes[..later] { first.week() != second.week() }
   }
 }
 
@@ -128,7 +140,7 @@ type Definition { line: Line, footnote: Footnote, is_used: Bool = false }
 
 fn parse_body(lines: Lines, current: WeekNumber) -> Map<Text, Row?> {
   claim if succeeds {
-    every _, row in result { row_looks_back(row, current) }
+    every _, row in result { row_looks_back(row, current) and names_weeks_once(row) }
   }
 
   body = lines.all[5..]
@@ -204,6 +216,8 @@ fn parse_row(line: Line, edit definitions: Map<Text, Definition>) -> (Text, Row?
     }
   }
 
+  claim if succeeds { names_weeks_once(result.1) }
+
   (district, printed, marks) = match line.columns() {
     [district, ".."] => return (district, none)
     [district, printed] => (district, printed, List<Str>())
@@ -216,6 +230,8 @@ fn parse_row(line: Line, edit definitions: Map<Text, Definition>) -> (Text, Row?
 
   var footnotes = List<Footnote>()
   for mark in marks {
+    invariant has_distinct_weeks(footnotes)
+
     edit definition = definitions.get(mark) else fail line.malformed("there's no footnote {mark}")
     definition.is_used = true
     footnote = definition.footnote

@@ -2,7 +2,7 @@
 part ledger_rules
 
 import time { Date }
-import ./bulletin { Bulletin, Footnote, Row, row_looks_back }
+import ./bulletin { Bulletin, Footnote, Row, names_weeks_once, row_looks_back }
 import ./week { Week, WeekNumber }
 
 pub type Cases = Int where it >= 0
@@ -25,6 +25,7 @@ pub type Kind =
   | undated      // A footnote that names no week.
   | unplaceable  // A footnote that doesn't fit what's known of its week.
   | unexplained  // A change in the total that can't be put down to the bulletin's own week.
+  | retracted    // A change that had a week, until a footnote said that the week had no report.
 
 pub fn Kind.is_assigned(self) -> Bool { self is :new | :late | :revised }
 
@@ -88,13 +89,14 @@ pub fn Ledger.of(district: Str, bulletins: [Bulletin]) -> Ledger {
 
 fn Ledger.post(edit self, bulletin: Bulletin, row: Row?) {
   proved require @figures.size < bulletin.week.number
-  proved require row_looks_back(row, bulletin.week.number)
+  proved require row_looks_back(row, bulletin.week.number) and names_weeks_once(row)
   claim @figures.size == bulletin.week.number
   claim @total == (row?.total else old @total)
   claim every number in 1..=53 {
     (number <= @figures.size and was_reported(@figures[number - 1]))
-      == ((number <= old @figures.size and was_reported((old @figures)[number - 1]))
-        or shows_report(bulletin, row, number))
+      == (not denies_report(row, number)
+        and ((number <= old @figures.size and was_reported((old @figures)[number - 1]))
+          or shows_report(bulletin, row, number)))
   }
 
   // The bulletin's own week is reported or unseparated exactly as the rules say.
@@ -158,8 +160,9 @@ fn Ledger.post(edit self, bulletin: Bulletin, row: Row?) {
     invariant @total == old @total + printed.footnotes[..at].sum(note => footnoted_cases(note))
     invariant every number in 1..=53 {
       (number <= @figures.size and was_reported(@figures[number - 1]))
-        == ((number <= before.size and was_reported(before[number - 1]))
-          or has_late_report(printed.footnotes[..at], number))
+        == (not has_denial(printed.footnotes[..at], number)
+          and ((number <= before.size and was_reported(before[number - 1]))
+            or has_late_report(printed.footnotes[..at], number)))
     }
 
     @apply(bulletin, footnote)
@@ -247,7 +250,10 @@ fn Ledger.apply(edit self, bulletin: Bulletin, footnote: Footnote) {
   }
 
   (kind, cases) = match footnote {
-    :still_missing(_) => return
+    :still_missing(number) => {
+      if number <= @figures.size { @retract(number) }
+      return
+    }
     :undated(cases) => (Kind.undated, Int(cases))
     :late(number, cases) => {
       if @figures[number - 1] is :no_report | :no_bulletin {
@@ -270,6 +276,17 @@ fn Ledger.apply(edit self, bulletin: Bulletin, footnote: Footnote) {
   if not kind.is_assigned() { @unassigned += cases }
   @total += cases
   @changes.push(change_in(bulletin, kind, footnote.week(), cases))
+}
+
+// What looked like a report wasn't one, as when a silent district's total was printed again. Any
+// cases that the week was given are still in the total, so they become unassigned.
+fn Ledger.retract(edit self, number: WeekNumber) {
+  if @figures[number - 1] is :no_report | :no_bulletin { return }
+  @unassigned += @figures[number - 1].cases() else 0
+  @figures[number - 1] = :no_report
+  for edit change in @changes {
+    if change.kind.is_assigned() and change.week == number { change.kind = :retracted }
+  }
 }
 
 fn change_in(bulletin: Bulletin, kind: Kind, week: WeekNumber?, cases: Int) -> Change {

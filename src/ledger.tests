@@ -47,6 +47,15 @@ test "no report is different from a report of zero" {
   expect outcome(["3", "5; R W01 +2; N W02"]) == "5 no_report | 0"
 }
 
+test "a footnote that a week had no report takes back what looked like one" {
+  expect outcome(["3", "3", "8; N W02"]) == "3 no_report 5 | 0"
+  expect outcome(["3", "5", "8; N W02"]) == "3 no_report 3 | 2"
+  expect outcome(["3", "1", "8; N W02"]) == "3 no_report 7 | -2"
+  expect outcome(["..", "6; L W01 4", "7; R W01 +1", "7; N W01"]) == "no_report 2 0 0 | 5"
+  expect outcome(["3", "5", "8; N W02", "13; L W02 4"]) == "3 4 3 1 | 2"
+  expect outcome(["3", "lost", "8; N W02"]) == "3 no_bulletin unseparated | 5"
+}
+
 test "after a silence, the rise is split only if every silent week has a footnote" {
   expect outcome(["3", "..", "13; L W02 4"]) == "3 4 6 | 0"
   expect outcome(["3", "..", "13; N W02", "15; L W02 2"]) == "3 2 10 0 | 0"
@@ -74,6 +83,12 @@ test "each change is listed with its kind and its week" {
   changes = ledger_of(["..", "9; L W01 4", "1; R W01 -1; R W02 -6; U +1"]).changes
   expect changes.map(change => "{change.kind} {change.week else 0} {change.cases}").join(", ")
     == "late 1 4, new 2 5, revised 1 -1, unplaceable 2 -6, undated 0 1, unexplained 0 -2"
+}
+
+test "only the changes that a week was given are retracted with it" {
+  changes = ledger_of(["3", "6; R W01 +1", "6; R W01 -5", "6; N W01", "8; L W01 2"]).changes
+  expect changes.filter(change => change.week == 1).map(change => "{change.kind} {change.cases}")
+    == ["retracted 3", "retracted 1", "unplaceable -5", "late 2"]
 }
 
 test "even a small rise after a silence isn't given to the new week" {

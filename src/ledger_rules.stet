@@ -16,6 +16,10 @@ spec fn has_late_report(footnotes: [Footnote], number: Int) -> Bool {
   any footnote in footnotes { footnote is :late(named, _) and named == number }
 }
 
+spec fn has_denial(footnotes: [Footnote], number: Int) -> Bool {
+  any footnote in footnotes { footnote is :still_missing(named) and named == number }
+}
+
 // Whether a bulletin shows that the district sent a report for a week.
 spec fn shows_report(bulletin: Bulletin, row: Row?, number: Int) -> Bool {
   (bulletin.week.number == number and reports_own_week(bulletin, row))
@@ -24,8 +28,7 @@ spec fn shows_report(bulletin: Bulletin, row: Row?, number: Int) -> Bool {
 
 // Whether a row says that the district has sent no report for a week.
 spec fn denies_report(row: Row?, number: Int) -> Bool {
-  row is some(printed)
-    and any note in printed.footnotes { note is :still_missing(named) and named == number }
+  row is some(printed) and has_denial(printed.footnotes, number)
 }
 
 // The last bulletin to say whether a district reported for a week is the one to believe.
@@ -66,8 +69,7 @@ spec fn standing(figure: Figure) -> Standing {
 
 // Whether a footnote gives a silent week's count, or says that it isn't in the total.
 spec fn accounts_for(footnotes: [Footnote], number: Int) -> Bool {
-  has_late_report(footnotes, number)
-    or any note in footnotes { note is :still_missing(named) and named == number }
+  has_late_report(footnotes, number) or has_denial(footnotes, number)
 }
 
 // What a row says of its own week. The district's previous total was `total`, in week `since`, and
@@ -94,6 +96,7 @@ spec fn corrected(was: Standing, number: Int, footnote: Footnote) -> Standing {
     :late(named, cases) if named == number and was is :no_report | :no_bulletin => :reported(cases)
     :revised(named, cases) if named == number and was is :reported(had) and had + cases >= 0 =>
       :reported(had + cases)
+    :still_missing(named) if named == number and was is :reported(_) | :unseparated => :no_report
     else => was
   }
 }
@@ -155,7 +158,7 @@ spec fn assigned_to(changes: [Change], number: Int) -> Int {
 }
 
 spec fn unassigned_cases(change: Change) -> Int {
-  if change.kind is :undated | :unplaceable | :unexplained { change.cases } else { 0 }
+  if change.kind is :undated | :unplaceable | :unexplained | :retracted { change.cases } else { 0 }
 }
 
 spec fn is_in_its_place(change: Change) -> Bool {
@@ -163,5 +166,6 @@ spec fn is_in_its_place(change: Change) -> Bool {
     :new => change.week == change.bulletin.number
     :late | :revised | :unplaceable => change.week is some(named) and named < change.bulletin.number
     :undated | :unexplained => change.week is none
+    :retracted => change.week is some(named) and named <= change.bulletin.number
   }
 }

@@ -115,6 +115,12 @@ test "the delays are those of the listed changes, going by their dates" (issues:
   }
 }
 
+test "the delays count one report for each week that has a count" (issues: Issues) {
+  archive = archive_of(issues)
+  expect rows_of(reporting_delays(archive)).sum(row => number_in(row[1]))
+    == rows_of(weekly_counts(archive)).count(row => row[3] == "reported")
+}
+
 test "each table is what it would be if no later bulletin existed" (issues: Issues, now: u8) {
   today = date_at(Int(now) % 12).plus_days(each(-1, 0)) else panic("that's a date")
   var then = copy issues[..]
