@@ -81,6 +81,12 @@ test "a bulletin that the old reader can't read is refused" {
     == "the old reader refuses it: can't read the row 'Ashford  3  *'"
 }
 
+test "a bulletin is refused if the old reader takes a long number for its total" {
+  mark = "99999999999999999999"
+  expect weeks_in("", [printed("2026-W01", "2026-01-08", "Ashford  3  {mark}", "{mark}  U +1")])
+    == "the old reader refuses it: the total for 'Ashford  3' has more than nine digits"
+}
+
 test "both readers take a byte-order mark, CR LF and trailing spaces" {
   expect weeks_in("", ["\u{feff}" + first.replace("\n", " \r\n")]) == "2026-W01"
 }
