@@ -113,3 +113,39 @@ test "any name that Python prints reads back" (name: Text) {
 
   expect names == [name, name]
 }
+
+type Length = Int where 1 <= it <= 40
+type Cell = number(Length) | dots | letters | other(Text)
+
+fn cell_text(cell: Cell) -> Text {
+  match cell {
+    :number(length) => "9".repeat(length)
+    :dots => ".."
+    :letters => "ab"
+    :other(text) => text.replace("\n", "")  // That would start another row.
+  }
+}
+
+// An answer from Python that doesn't fit its type is a panic, as is an unexpected exception.
+test "whatever is in a row's other cells, it's refused or has its total" (name: Cell, mark: Cell) {
+  row = "{cell_text(name)}  3  {cell_text(mark)}"
+  var archive = Archive.new(none)
+  archive.add(printed("2026-W01", "2026-01-08", row, "{cell_text(mark)}  U +1")) catch _ { return }
+  expect archive.bulletins[0].rows.values().map(found => found?.total else 0) == [3]
+}
+
+test "whatever numbers Python is given, it refuses them or they read back" (drawn: Report) {
+  usual = Report { year: 2026, bulletin: 2, district: "A", week: 1, cases: 3, published: none }
+  report = each(
+    Report { ..usual, year: drawn.year },
+    Report { ..usual, bulletin: drawn.bulletin },
+    Report { ..usual, week: drawn.week },
+    Report { ..usual, cases: drawn.cases },
+    Report { ..usual, published: drawn.published },
+  )
+
+  documents = OldModule.write_bulletins("Measles", [report]) catch _ { return }
+  var archive = Archive.new(none)
+  for document in documents { archive.add(document.text) }
+  expect archive.bulletins[report.bulletin - 1].row("A")?.total == report.cases
+}
