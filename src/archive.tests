@@ -87,6 +87,10 @@ test "a bulletin is refused if the old reader takes a long number for its total"
     == "the old reader refuses it: the total for 'Ashford  3' has more than nine digits"
 }
 
+test "both readers take the largest total" {
+  expect weeks_in("", [printed("2026-W01", "2026-01-08", "Ashford  999999999")]) == "2026-W01"
+}
+
 test "both readers take a byte-order mark, CR LF and trailing spaces" {
   expect weeks_in("", ["\u{feff}" + first.replace("\n", " \r\n")]) == "2026-W01"
 }

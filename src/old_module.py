@@ -6,9 +6,15 @@ from stet import Document, Rejected
 
 def read_totals(text):
     try:
-        return bulletins.read_totals(text)
+        totals = bulletins.read_totals(text)
     except ValueError as error:
         raise Rejected(str(error)) from None
+
+    # The old reader takes a number of any size, but Stet can't be handed one.
+    for district, total in totals.items():
+        if total is not None and total > bulletins.MAX_CASES:
+            raise Rejected(f"the total for {district!r} has more than nine digits")
+    return totals
 
 
 def write_bulletins(disease, reports):
