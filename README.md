@@ -33,6 +33,7 @@ Four commands read a folder of one disease's bulletins (its .txt files) and prin
 that's damaged or contradictory, and 2 for a wrong option or a file that can't be read or written.
 
 **`snapshot`** lists weekly counts. A district's `cases` for a year add up to its last printed total.
+A year's rows end at its latest bulletin, so any that are missing after that one aren't flagged.
 
 | Status | Meaning |
 |-|-|
@@ -59,10 +60,10 @@ footnote said had no report.
     4,0,0,1,-1,100.0
     unknown,0,0,2,-2,
 
-A delay of 0 is publication within seven days of the week's end. `reports` counts first reports of
-a week, and `unknown` has the unassigned cases. `percent_known` is the running share of all assigned
-cases, so it passes 100 if some were withdrawn later. It isn't adjusted for recent weeks, whose
-corrections are still to come.
+A delay of 0 is publication within seven days of the week's end. `reports` counts the weeks that got
+their first count, so it leaves out `unseparated` ones, and `unknown` has the unassigned cases.
+`percent_known` is the running share of all assigned cases, so it passes 100 if some were withdrawn
+later. It isn't adjusted for recent weeks, whose corrections are still to come.
 
 **`write`** has Python print bulletins from made-up counts. Each row is what a district sent for one
 `bulletin`. The first `cases` for a `week` are its count, and later ones are added to it. Leave
@@ -83,21 +84,24 @@ Of the numbers that `snapshot`, `changes` and `delays` are printed from:
 - Every listed district gets one set of weekly counts for a year, which with its unassigned
   corrections add up exactly to its last printed total.
 - A week is `reported` or `unseparated` exactly when a bulletin shows a report for it, and no later
-  N footnote denies that. So a failure to report never becomes a zero, nor a zero a failure to report.
+  N footnote denies that. So a failure to report that's printed as `..` or N never becomes a zero,
+  and a zero never becomes a failure to report.
 - A footnote's cases are never counted as new, and an earlier week changes only if a footnote names
   it. A week's count is the report that stands plus each revision that fits it, and is never negative.
-- Nothing is guessed. A week whose on-time report stands is `unseparated` exactly when the
-  part of the change that no footnote explains is a fall, or is a rise after a silent week with no
-  L or N footnote, or when a bulletin since the district's last total is missing.
-- A week is `no_bulletin` exactly when its bulletin is missing and no late report has filled it.
+- A week whose on-time report stands is `unseparated` exactly when the part of the change that no
+  footnote explains is a fall, or is a rise after a silent week with no L or N footnote, or when a
+  bulletin since the district's last total is missing. Any other rise is taken as that week's count.
+- Up to a year's latest bulletin, a week is `no_bulletin` exactly when its bulletin is missing and
+  no late report has filled it.
 - The changes that are assigned to a week add up to its count, and the others to what's unassigned.
 
 The compiler also checks that `write` saves its bulletins by calls that can't replace a file.
 
 **Where the proofs stop.** They start from what the parser makes of a bulletin, its date included,
 and end before the CSV is written. Of the parser, it's proved only that a correction names an
-earlier week, and that a bulletin has the date by which it was let in. The proofs don't rule out a
-panic: indexes and arithmetic that the compiler can't show to be safe are checked at run time.
+earlier week, that a row names no week twice, and that a bulletin has the date by which it was let
+in. The proofs don't rule out a panic: indexes and arithmetic that the compiler can't show to be
+safe are checked at run time, as are Python's answers.
 
 **Only tested** are reading a bulletin's text and the command line, the bulletin and date that each
 change is listed under, the delays, printing the tables, and all of the Python. There are three
