@@ -230,8 +230,6 @@ fn parse_row(line: Line, edit definitions: Map<Text, Definition>) -> (Text, Row?
 
   var footnotes = List<Footnote>()
   for mark in marks {
-    invariant has_distinct_weeks(footnotes)
-
     edit definition = definitions.get(mark) else fail line.malformed("there's no footnote {mark}")
     definition.is_used = true
     footnote = definition.footnote

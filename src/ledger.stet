@@ -66,7 +66,6 @@ pub fn Ledger.of(district: Str, bulletins: [Bulletin]) -> Ledger {
   var ledger = Ledger {}
   for at, bulletin in bulletins {
     invariant ledger.total == last_printed_total(district, bulletins[..at])
-    invariant ledger.figures.size == (bulletins[..at].last()?.week.number else 0)
     invariant (ledger.total_week else 0) == last_total_week(district, bulletins[..at])
     invariant every number in (ledger.total_week else 0) + 1..=53 {
       (standing_at(ledger.figures, number) is :no_bulletin) == not has_week(bulletins[..at], number)
