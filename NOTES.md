@@ -10,7 +10,7 @@
   second might repeat the first's footnotes, or might add to them.
 - **Should a past year's missing last bulletins be flagged?** For now, a folder with 2026-W51 and
   then 2027-W01 has no rows for weeks 52 and 53, so the year looks complete. A missing year has none
-  either. They could be `no_bulletin`, but then an archive of one season a year would be full of them.
+  either. They could be `no_bulletin`, but an archive of one season a year would be full of those.
 - **Should a week be flagged if a later bulletin is missing?** For now it stays `reported` or
   `no_report`, though the missing one may have corrected it. The only signs are the `no_bulletin`
   week and the unassigned cases.

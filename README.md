@@ -33,7 +33,7 @@ Four commands read a folder of one disease's bulletins (its .txt files) and prin
 that's damaged or contradictory, and 2 for a wrong option or a file that can't be read or written.
 
 **`snapshot`** lists weekly counts. A district's `cases` for a year add up to its last printed total.
-A year's rows end at its latest bulletin, so any that are missing after that one aren't flagged.
+A year's rows end at its latest bulletin, so bulletins missing after that one aren't flagged.
 
 | Status | Meaning |
 |-|-|
@@ -87,7 +87,7 @@ Of the numbers that `snapshot`, `changes` and `delays` are printed from:
   N footnote denies that. So a failure to report that's printed as `..` or N never becomes a zero,
   and a zero never becomes a failure to report.
 - A footnote's cases are never counted as new, and an earlier week changes only if a footnote names
-  it. A week's count is the report that stands plus each revision that fits it, and is never negative.
+  it. A week's count is the report that stands plus each revision that fits, and is never negative.
 - A week whose on-time report stands is `unseparated` exactly when the part of the change that no
   footnote explains is a fall, or is a rise after a silent week with no L or N footnote, or when a
   bulletin since the district's last total is missing. Any other rise is taken as that week's count.
@@ -104,12 +104,12 @@ in. The proofs don't rule out a panic: indexes and arithmetic that the compiler 
 safe are checked at run time, as are Python's answers.
 
 **Only tested** are reading a bulletin's text and the command line, the bulletin and date that each
-change is listed under, the delays, printing the tables, and all of the Python. There are three
-kinds of generated test:
+change is listed under, the delays, printing the tables, and all of the Python. The main
+generated tests are these:
 - Python prints bulletins from generated reports, and the snapshots have to give those back.
 - Years with known counts are printed with unexplained silences and missing bulletins, and every
   count that's given has to be the true one.
 - Bulletins are drawn at random, and the printed tables have to add up, agree with each other, and
   show nothing of a later bulletin.
 
-Thirty years of 1,000 districts (55 MB) take about 5 seconds and 700 MB to read.
+Thirty years of 1,000 districts (55 MB) take 5 to 10 seconds and 700 MB to read.
