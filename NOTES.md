@@ -1,29 +1,9 @@
 # Notes
 
 ## Open questions
-- **What did the old bulletins look like?** SPEC.md gives no layout and no codes, so this project
-  made its own, which legacy/bulletins.py describes. Real ones would need their own parser.
-- **Can a bulletin revise last year?** For now it can't. Its totals are for its own year, so such a
-  correction would be in no printed total. A year's last weeks therefore get few corrections, and
-  a January bulletin with `R W52 +1` stops every snapshot from its date on.
-- **Was a bulletin ever reissued?** For now, two bulletins for one week are refused, since the
-  second might repeat the first's footnotes, or might add to them.
 - **Should a past year's missing last bulletins be flagged?** For now, a folder with 2026-W51 and
   then 2027-W01 has no rows for weeks 52 and 53, so the year looks complete. A missing year has none
   either. They could be `no_bulletin`, but an archive of one season a year would be full of those.
-- **Should a week be flagged if a later bulletin is missing?** For now it stays `reported` or
-  `no_report`, though the missing one may have corrected it. The only signs are the `no_bulletin`
-  week and the unassigned cases.
-- **Are an L footnote's cases always new to the total?** For now they are, and they never come
-  without one after an N. So totals of 3, `..`, 13 and 20, the last with `L W02 4`, give week 4 a
-  count of 3. If the 13 already had those 4 cases, it's really 7, and should be `unseparated`.
-- **Do districts get renamed or dropped?** For now, a new spelling is a new district, whose first
-  total is unassigned, so the year's cases so far are under both names. And a district from last
-  year has no rows, not even `no_report`, until one of this year's bulletins lists it.
-- **Will the tables be opened in a spreadsheet?** For now they're for programs, so a district named
-  `=A1` goes out as it is, and a spreadsheet would run it as a formula.
-- **Should the delays count an `unseparated` week as a report?** For now they don't, since it has no
-  count, so `reports` understates how many were on time when a bulletin is missing.
 
 ## Rules that must always hold
 1. My snapshot never uses a bulletin that was published after its date.
@@ -46,7 +26,6 @@
   had are unassigned, it no longer counts in the delays, and an L footnote can fill it.
 - A district that a bulletin leaves out is treated as having sent nothing.
 - A district with no total yet has no `unassigned` row.
-- Districts are matched by their exact names, which go into the CSV unaltered.
 - A bulletin is refused if it's dated before its week was over, or before an earlier week's.
 - It's also refused if it has a footnote that no row uses, a row with two footnotes for one week or
   two U footnotes, a number over 999,999,999, or no END.

@@ -5,8 +5,9 @@ earlier weeks. This command separates the new counts from the corrections, and r
 numbers as they stood on any date, so that a forecast can be tested without hindsight.
 
 legacy/bulletins.py is the older Python module. It writes bulletins and reads their totals, and its
-first lines describe their layout and footnote codes. The command has its own reader, and refuses
-any bulletin whose totals the two read differently.
+first lines describe their layout and footnote codes. Those are this project's own, so real
+bulletins would need another parser. The command has its own reader, and refuses any bulletin whose
+totals the two read differently.
 
 ## Running it
 Building needs Python 3.11 and a C compiler. Keep tmp/main.foreign beside the program.
@@ -61,14 +62,29 @@ footnote said had no report.
     unknown,0,0,2,-2,
 
 A delay of 0 is publication within seven days of the week's end. `reports` counts the weeks that got
-their first count, so it leaves out `unseparated` ones, and `unknown` has the unassigned cases.
-`percent_known` is the running share of all assigned cases, so it passes 100 if some were withdrawn
-later. It isn't adjusted for recent weeks, whose corrections are still to come.
+their first count. It leaves out `unseparated` ones, so it understates how many were on time when a
+bulletin is missing. `unknown` has the unassigned cases. `percent_known` is the running share of all
+assigned cases, so it passes 100 if some were withdrawn later. It isn't adjusted for recent weeks,
+whose corrections are still to come.
 
 **`write`** has Python print bulletins from made-up counts. Each row is what a district sent for one
 `bulletin`. The first `cases` for a `week` are its count, and later ones are added to it. Leave
 `week` empty for an undated correction, or `cases` empty just to list a district. `published`
 defaults to the Thursday after the bulletin's week.
+
+## Before you rely on the numbers
+- A week keeps its status though a missing later bulletin may have corrected it. The only signs are
+  that bulletin's `no_bulletin` week and the unassigned cases.
+- A footnote's cases enter the total in the bulletin that prints it, even after an unexplained rise.
+  So totals of 3, `..`, 13 and 20, the last with `L W02 4`, give week 4 a count of 3, though the 13
+  may already have held those 4 cases.
+- A new spelling is a new district, whose first total is unassigned, so the year's cases so far are
+  under both names. A district has rows only in a year whose bulletins list it.
+- The tables are for programs, so names go out unaltered. A spreadsheet would run a district named
+  `=A1` as a formula.
+- A bulletin can't revise last year, so a year's last weeks get few corrections. A January bulletin
+  with `R W52 +1` is refused, which stops every table from its date on.
+- A reissued bulletin is refused too, as is any second bulletin for a week.
 
 ## What's proved
 Every table is made from an archive of bulletins. Of that archive:
