@@ -79,6 +79,60 @@ test "totals start again in a new year, and a missing bulletin is shown" with sc
   })
 }
 
+fn no_bulletin_rows(year: Int, district: Str, last_week: Int) -> Text {
+  List.filled_by(last_week, index => "{year},{district},{index + 1},no_bulletin,").join("\n")
+}
+
+test "a year's lost last weeks are shown once the next year has a bulletin" with scenarios {
+  with_tool(() => {
+    write_file("b/2026-W50.txt", printed("2026-W50", "2026-12-17", "Ashford  30\nCarrow  .."))
+    write_file("b/2026-W51.txt", printed("2026-W51", "2026-12-24", "Ashford  37\nCarrow  .."))
+    write_file("b/2027-W01.txt", printed("2027-W01", "2027-01-14", "Ashford  5"))
+    expect run_command("snapshot b --as-of 2027-01-13") == prints("""
+      year,district,week,status,cases
+      {no_bulletin_rows(2026, "Ashford", 49)}
+      2026,Ashford,50,unseparated,
+      2026,Ashford,51,reported,7
+      2026,Ashford,,unassigned,30
+      {no_bulletin_rows(2026, "Carrow", 49)}
+      2026,Carrow,50,no_report,
+      2026,Carrow,51,no_report,
+      """)
+    expect run_command("snapshot b") == prints("""
+      year,district,week,status,cases
+      {no_bulletin_rows(2026, "Ashford", 49)}
+      2026,Ashford,50,unseparated,
+      2026,Ashford,51,reported,7
+      2026,Ashford,52,no_bulletin,
+      2026,Ashford,53,no_bulletin,
+      2026,Ashford,,unassigned,30
+      {no_bulletin_rows(2026, "Carrow", 49)}
+      2026,Carrow,50,no_report,
+      2026,Carrow,51,no_report,
+      2026,Carrow,52,no_bulletin,
+      2026,Carrow,53,no_bulletin,
+      2027,Ashford,1,reported,5
+      2027,Ashford,,unassigned,0
+      """)
+  })
+}
+
+test "a year of 52 weeks ends there, and a year with no bulletin has no rows" with scenarios {
+  with_tool(() => {
+    write_file("b/2025-W51.txt", printed("2025-W51", "2025-12-25", "Ashford  9"))
+    write_file("b/2027-W01.txt", printed("2027-W01", "2027-01-14", "Ashford  0"))
+    expect run_command("snapshot b") == prints("""
+      year,district,week,status,cases
+      {no_bulletin_rows(2025, "Ashford", 50)}
+      2025,Ashford,51,unseparated,
+      2025,Ashford,52,no_bulletin,
+      2025,Ashford,,unassigned,9
+      2027,Ashford,1,reported,0
+      2027,Ashford,,unassigned,0
+      """)
+  })
+}
+
 test "a total that was only carried forward isn't a zero once a footnote says so" with scenarios {
   with_tool(() => {
     write_file("carried/1.txt", printed("2026-W01", "2026-01-08", "Ashford  3"))
