@@ -134,3 +134,56 @@ test "each table is what it would be if no later bulletin existed" (issues: Issu
   expect changes(cut_off) == changes(complete)
   expect totals(cut_off) == totals(complete)
 }
+
+type Sparse { years_on: Few, weeks_from_end: u8, is_north_listed: Bool, south: Few? }
+type SparseIssues = List<Sparse> where it.size <= 8
+type FirstYear = Int where 1 <= it <= 9990
+
+// ISO 8601 gives a year one week for each of its Thursdays.
+fn thursdays_in(year: Int) -> Int {
+  first = Date.of(year, 1, 1) else panic("that's a date")
+  List
+    .filled_by(366, days => first.plus_days(days) else panic("that's a date"))
+    .count(day => day.year == year and day.weekday() == 4)
+}
+
+test "every year but the latest has one row for each of its weeks, for each of its districts" (
+  first_year: FirstYear,
+  issues: SparseIssues,
+) {
+  var archive = Archive.new(none), present = List<(Int, Int)>(), listed = Set<(Int, Text)>()
+  for issue in issues {
+    year = first_year + issue.years_on
+    week =
+      Week.of(year, thursdays_in(year) - Int(issue.weeks_from_end) % 52) else panic("that's a week")
+    if present.has((year, week.number)) { continue }
+    present.push((year, week.number))
+
+    var rows = ""
+    if issue.is_north_listed {
+      rows.add("north  ..\n")
+      listed.add((year, "north"))
+    }
+
+    if issue.south is some(total) {
+      rows.add("south  {total}\n")
+      listed.add((year, "south"))
+    }
+
+    archive.add(printed("{week}", "9999-01-01", rows))
+  }
+
+  (latest_year, latest_week) = present.max() else return
+  var expected = List<(Text, Bool)>()
+  for (year, district) in listed.keys().sorted() {
+    last_week = if year == latest_year { latest_week } else { thursdays_in(year) }
+    for number in 1..=last_week {
+      expected.push(("{year},{district},{number}", not present.has((year, number))))
+    }
+
+    if district == "south" { expected.push(("{year},south,", false)) }
+  }
+
+  found = rows_of(weekly_counts(archive)).map(row => (row[..3].join(","), row[3] == "no_bulletin"))
+  expect found == expected
+}
