@@ -1,9 +1,7 @@
 # Notes
 
 ## Open questions
-- **Should a past year's missing last bulletins be flagged?** For now, a folder with 2026-W51 and
-  then 2027-W01 has no rows for weeks 52 and 53, so the year looks complete. A missing year has none
-  either. They could be `no_bulletin`, but an archive of one season a year would be full of those.
+None.
 
 ## Rules that must always hold
 1. My snapshot never uses a bulletin that was published after its date.
@@ -13,6 +11,8 @@
 5. If the bulletins don't say which week some cases belong to, I'm told so, and get no guess. No
    week has a negative count.
 6. I get no numbers from a bulletin whose totals the old reader reads differently.
+7. In any year that has rows, other than the latest in my snapshot, every district has exactly one
+   row for each week of that year.
 
 ## Other rules
 - After weeks with no total, a rise is the new week's only if each of those weeks has an L or an N

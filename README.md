@@ -34,7 +34,9 @@ Four commands read a folder of one disease's bulletins (its .txt files) and prin
 that's damaged or contradictory, and 2 for a wrong option or a file that can't be read or written.
 
 **`snapshot`** lists weekly counts. A district's `cases` for a year add up to its last printed total.
-A year's rows end at its latest bulletin, so bulletins missing after that one aren't flagged.
+The latest year in use ends at its latest bulletin, and each earlier one runs to its last ISO week,
+52 or 53. But a year with no bulletin at all lists no district, so it has no rows, and nothing flags
+the gap.
 
 | Status | Meaning |
 |-|-|
@@ -99,6 +101,8 @@ Every table is made from an archive of bulletins. Of that archive:
 Of the numbers that `snapshot`, `changes` and `delays` are printed from:
 - Every listed district gets one set of weekly counts for a year, which with its unassigned
   corrections add up exactly to its last printed total.
+- That set has each week of the year once, except that the latest year ends at its latest bulletin.
+  Which years have 53 weeks is only tested, for every year from 0 to 9999.
 - A week is `reported` or `unseparated` exactly when a bulletin shows a report for it, and no later
   N footnote denies that. So a failure to report that's printed as `..` or N never becomes a zero,
   and a zero never becomes a failure to report.
@@ -107,8 +111,7 @@ Of the numbers that `snapshot`, `changes` and `delays` are printed from:
 - A week whose on-time report stands is `unseparated` exactly when the part of the change that no
   footnote explains is a fall, or is a rise after a silent week with no L or N footnote, or when a
   bulletin since the district's last total is missing. Any other rise is taken as that week's count.
-- Up to a year's latest bulletin, a week is `no_bulletin` exactly when its bulletin is missing and
-  no late report has filled it.
+- A week is `no_bulletin` exactly when its bulletin is missing and no late report has filled it.
 - The changes that are assigned to a week add up to its count, and the others to what's unassigned.
 
 The compiler also checks that `write` saves its bulletins by calls that can't replace a file.

@@ -49,11 +49,12 @@ pub type Ledger {
   // A bulletin's own week gets only new cases, and an earlier one only corrections.
   claim every change in @changes { is_in_its_place(change) }
 
-// `bulletins` are one year's.
-pub fn Ledger.of(district: Str, bulletins: [Bulletin]) -> Ledger {
+// `bulletins` are one year's. The figures run to `last_week`, even if the bulletins stop before it.
+pub fn Ledger.of(district: Str, bulletins: [Bulletin], last_week: Size) -> Ledger {
   proved require in_week_order(bulletins)
+  proved require every bulletin in bulletins { bulletin.week.number <= last_week }
   claim result.total == last_printed_total(district, bulletins)
-  claim result.figures.size == (bulletins.last()?.week.number else 0)
+  claim result.figures.size == last_week
 
   // A week is shown as reported exactly when the last bulletin to speak of it says that it was.
   claim every index, figure in result.figures {
@@ -81,6 +82,18 @@ pub fn Ledger.of(district: Str, bulletins: [Bulletin]) -> Ledger {
     }
 
     ledger.post(bulletin, bulletin.row(district))
+  }
+
+  spec posted = ledger.figures
+  prove posted.size == (bulletins.last()?.week.number else 0)
+  prove follows_rules(posted, district, bulletins)
+  ledger.figures.grow_to(last_week, :no_bulletin)
+  prove every index in 0..posted.size {
+    standing(ledger.figures[index]) == week_standing(district, bulletins, index + 1)
+  }
+
+  prove every index in posted.size..last_week {
+    standing(ledger.figures[index]) == week_standing(district, bulletins, index + 1)
   }
 
   ledger

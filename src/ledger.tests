@@ -17,7 +17,7 @@ fn ledger_of(weeks: [Str]) -> Ledger {
     bulletins.push(bulletin.parse(text))
   }
 
-  Ledger.of("A", bulletins)
+  Ledger.of("A", bulletins, weeks.size)
 }
 
 // Shows the weekly figures, and then what's unassigned.

@@ -123,6 +123,8 @@ spec fn has_week(bulletins: [Bulletin], number: Int) -> Bool {
 
 // What a year's bulletins say of one week: what its own bulletin did, with each later correction.
 spec fn week_standing(district: Str, bulletins: [Bulletin], number: Int) -> Standing {
+  claim if number > (bulletins.last()?.week.number else 0) { result is :no_bulletin }
+
   last = bulletins.last() else return :no_bulletin
   earlier = bulletins[..bulletins.size - 1]
   row = last.row(district)
@@ -142,7 +144,7 @@ spec fn standing_at(figures: [Figure], number: Int) -> Standing {
 }
 
 pub spec fn follows_rules(figures: [Figure], district: Str, bulletins: [Bulletin]) -> Bool {
-  figures.size == (bulletins.last()?.week.number else 0) and every index, figure in figures {
+  figures.size >= (bulletins.last()?.week.number else 0) and every index, figure in figures {
     standing(figure) == week_standing(district, bulletins, index + 1)
   }
 }
