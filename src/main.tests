@@ -1,5 +1,7 @@
 // These tests run the real main, and the real Python, on a simulated machine.
-import server/scenarios { CommandResult, check_concurrent, read_file, run_command, write_file }
+import server/scenarios {
+  CommandResult, check_concurrent, main_host, read_file, run_command, write_file,
+}
 import ./samples { printed }
 
 const first = printed("2026-W01", "2026-01-08", "Ashford  3\nBrook End  ..")
@@ -291,6 +293,68 @@ test "two writes at once act as if one ran after the other" with scenarios {
   with_tool(() => {
     write_file("counts.csv", counts)
     check_concurrent(write_command, write_command.replace("Measles", each("Measles", "Mumps")))
+  })
+}
+
+const two_weeks = """
+  year,bulletin,district,week,cases,published
+  2026,1,Ashford,1,3,
+  2026,2,Ashford,2,4,
+  """
+
+// Every file on the machine, hidden or not.
+fn all_files() -> Map<Text, List<u8>> { main_host().edit_disk(disk => disk.files) }
+
+fn expect_write_refused(disease: Str, refusal: CommandResult) {
+  write_file("counts.csv", two_weeks)
+  before = all_files()
+  expect run_command("write counts.csv --disease {disease} --out b") == refusal
+  expect all_files() == before
+}
+
+test "write doesn't add another disease to a folder" with scenarios {
+  with_tool(() => {
+    write_file("b/2025-W01.txt", printed("2025-W01", "2025-01-09", "Ashford  3"))
+    expect_write_refused(
+      "Mumps",
+      refuses(1, "2026-W01.txt: it's about Mumps, but 2025-W01 is about Measles"),
+    )
+
+    expect run_command("totals b") == prints("""
+      bulletin,published,district,status,total
+      2025-W01,2025-01-09,Ashford,reported,3
+      """)
+  })
+}
+
+test "write doesn't repeat a week that's there under another name" with scenarios {
+  with_tool(() => {
+    write_file("b/first.txt", printed("2026-W01", "2026-01-08", "Ashford  3"))
+    expect_write_refused("Measles", refuses(1, "first.txt: there are two bulletins for 2026-W01"))
+  })
+}
+
+test "write doesn't put a folder's dates out of order" with scenarios {
+  with_tool(() => {
+    write_file("b/2025-W52.txt", printed("2025-W52", "2026-01-09", "Ashford  3"))
+    expect_write_refused(
+      "Measles",
+      refuses(1, "2026-W01.txt: the dates of 2026-W01 and 2025-W52 are out of order"),
+    )
+  })
+}
+
+test "write adds nothing to a folder with a bulletin that's damaged or unreadable" with scenarios {
+  with_tool(() => {
+    write_file("b/3.txt", third.replace("END", ""))
+    expect_write_refused(
+      "Measles",
+      refuses(1, "3.txt: line 7: the bulletin doesn't finish with END"),
+    )
+
+    write_file("b/3.txt", third)
+    main_host().edit_disk(disk => { disk.denied = ["b/3.txt"] })
+    expect_write_refused("Measles", refuses(2, `"b/3.txt": permission denied`))
   })
 }
 
