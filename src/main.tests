@@ -358,6 +358,14 @@ test "write adds nothing to a folder with a bulletin that's damaged or unreadabl
   })
 }
 
+test "two writes at once take turns, even if they'd make different files" with scenarios {
+  with_tool(() => {
+    write_file("counts.csv", two_weeks)
+    write_file("earlier.csv", two_weeks.replace("2026", "2025"))
+    check_concurrent(write_command, "write earlier.csv --disease Mumps --out new")
+  })
+}
+
 fn write_from(text: Str) -> CommandResult {
   write_file("counts.csv", text)
   run_command(write_command)
@@ -375,5 +383,78 @@ test "counts that can't be printed are refused" with scenarios {
     expect write_from(counts.replace("2026-01-09", "0000-01-09"))
       == refuses(1, "published: can't be in the year 0, on line 2")
     expect read_file("new/2026-W01.txt") is none
+  })
+}
+
+type Slot = Int where 0 <= it <= 3
+type Naming = as_written | sorts_first | sorts_last | hidden | not_txt
+type Contents = as_written | retyped | other_disease | postponed | damaged | old_reader_refuses
+type Existing { slot: Slot, naming: Naming, contents: Contents }
+type Folder = List<Existing> where it.size <= 4
+
+// Slot 0 comes before what `two_weeks` writes, and slot 3 comes after it.
+const slots: List<(Text, Text)> = [
+  ("2025-W52", "2026-01-01"),
+  ("2026-W01", "2026-01-08"),
+  ("2026-W02", "2026-01-15"),
+  ("2026-W03", "2026-01-22"),
+]
+
+fn name_and_text(file: Existing, written: Map<Text, Text>) -> (Text, Text) {
+  (week, published) = slots[file.slot]
+  retyped = printed(week, published, "Ashford  3")
+  name = match file.naming {
+    :as_written => "{week}.txt"
+    :sorts_first => "0{week}.TXT"
+    :sorts_last => "é{week}.txt"
+    :hidden => ".{week}.txt"
+    :not_txt => "{week}.md"
+  }
+
+  text = match file.contents {
+    :as_written => written.get("{week}.txt") else retyped
+    :retyped => retyped
+    :other_disease => retyped.replace("Measles", "Mumps")
+    :postponed => retyped.replace(published, "2026-01-23")
+    :damaged => retyped.replace("END", "")
+    :old_reader_refuses => printed(week, published, "Ashford  3  *", "*  U +1")
+  }
+
+  (name, text)
+}
+
+fn files_in(folder: Str) -> Map<Text, Text> {
+  var found = Map<Text, Text>()
+  for path, contents in all_files() {
+    if path.strip_prefix("{folder}/") is some(name) { found[name] = contents.utf8_lossy() }
+  }
+
+  found
+}
+
+test "write goes ahead exactly when copying its bulletins in would leave a readable folder" (
+  folder: Folder,
+) with scenarios {
+  with_tool(() => {
+    expect write_from(two_weeks).exit_code == 0
+    written = files_in("new")
+    expect written.size == 2
+    before = Map.of(folder, file => name_and_text(file, written))
+    var merged = copy before
+    for name, text in written { _ = merged.get_or_insert(name, text) }
+    for name, text in before { write_file("b/{name}", text) }
+    for name, text in merged { write_file("by_hand/{name}", text) }
+
+    reading = run_command("totals by_hand")
+    writing = run_command("write counts.csv --disease Measles --out b")
+    if written.keys().sorted().first_where(name => merged[name] != written[name]) is some(name) {
+      expect writing == refuses(1, "{name} is already there, and is different")
+    } else if reading.exit_code == 0 {
+      expect writing.exit_code == 0
+    } else {
+      expect writing == reading
+    }
+
+    expect files_in("b") == if writing.exit_code == 0 { merged } else { before }
   })
 }
