@@ -13,6 +13,7 @@ None.
 6. I get no numbers from a bulletin whose totals the old reader reads differently.
 7. In any year that has rows, other than the latest in my snapshot, every district has exactly one
    row for each week of that year.
+8. When `write` succeeds, its folder can be read. When it refuses, no file has been added or changed.
 
 ## Other rules
 - After weeks with no total, a rise is the new week's only if each of those weeks has an L or an N
@@ -34,5 +35,5 @@ None.
 - The .txt may be in capitals. A subfolder whose name ends that way is an error.
 - A date by which nothing had been published is an error, and not an empty table.
 - `write` prints a bulletin for every week from a year's first to its last in the counts. It never
-  replaces one, and writes nothing if one that's there is different. It doesn't look at the folder's
-  other bulletins, so a clash with those, such as another disease, is only found when they're read.
+  replaces one, and writes nothing if one that's there is different. That's reported before any
+  other fault in the folder.

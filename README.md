@@ -74,6 +74,11 @@ whose corrections are still to come.
 `week` empty for an undated correction, or `cases` empty just to list a district. `published`
 defaults to the Thursday after the bulletin's week.
 
+It goes ahead only if the folder, with the new bulletins in it, could be read without `--as-of`.
+Otherwise it writes nothing, and fails as reading that folder would, so the file that it names may be
+one of the new ones. A bulletin that's already there with the same name and text is left alone, which
+lets a second run finish an interrupted one.
+
 ## Before you rely on the numbers
 - A week keeps its status though a missing later bulletin may have corrected it. The only signs are
   that bulletin's `no_bulletin` week and the unassigned cases.
@@ -114,7 +119,13 @@ Of the numbers that `snapshot`, `changes` and `delays` are printed from:
 - A week is `no_bulletin` exactly when its bulletin is missing and no late report has filled it.
 - The changes that are assigned to a week add up to its count, and the others to what's unassigned.
 
-The compiler also checks that `write` saves its bulletins by calls that can't replace a file.
+Of `write`:
+- It neither saves anything nor succeeds until the folder's bulletins, and all those that it saves,
+  have gone into one such archive, with no date. If it refuses, it has saved nothing.
+- Nothing else changes a file, and its calls can't replace one.
+
+That it goes ahead when it should, words a refusal as reading would, and takes turns with another
+`write` is only tested. Other programs can still change the folder while it runs.
 
 **Where the proofs stop.** They start from what the parser makes of a bulletin, its date included,
 and end before the CSV is written. Of the parser, it's proved only that a correction names an
@@ -130,5 +141,7 @@ generated tests are these:
   count that's given has to be the true one.
 - Bulletins are drawn at random, and the printed tables have to add up, agree with each other, and
   show nothing of a later bulletin.
+- Folders are drawn at random, and `write` has to go ahead exactly when copying its bulletins in by
+  hand leaves a folder that can be read.
 
 Thirty years of 1,000 districts (55 MB) take 5 to 10 seconds and 700 MB to read.

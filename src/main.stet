@@ -44,32 +44,50 @@ fn is_bulletin_name(name: Str) -> Bool {
 
 fn file_in(folder: Path, name: Str) -> Path { "{folder}/{name}" }
 
-spec fn has_all(loaded: Archive, folder: Path, names: [Text]) -> Bool {
-  every name in names {
-    if names_a_bulletin(name.bytes) {
-      any io.read(path, _) returned contents {
-        path == file_in(folder, name) and loaded.has_taken(contents)
-      }
+// A file in the folder, or one that's about to be saved there.
+type Source = saved(Text) | unsaved(Document)
+
+fn Source.name(self) -> Str {
+  match self {
+    :saved(name) => name
+    :unsaved(document) => document.name
+  }
+}
+
+spec fn has_source(loaded: Archive, folder: Path, source: Source) -> Bool {
+  match source {
+    :saved(name) => not names_a_bulletin(name.bytes) or any io.read(path, _) returned contents {
+      path == file_in(folder, name) and loaded.has_taken(contents)
     }
+    :unsaved(document) => loaded.has_taken(document.text.bytes)
   }
 }
 
-spec fn has_only_what_was_read(loaded: Archive) -> Bool {
+spec fn has_only_what_was_given(loaded: Archive, unsaved: [Document]) -> Bool {
   every held in loaded.bulletins {
-    any io.read(_, _) returned contents { archive.is_read_from(held, contents) }
+    (any io.read(_, _) returned contents { archive.is_read_from(held, contents) })
+      or any document in unsaved { archive.is_read_from(held, document.text.bytes) }
   }
 }
 
-fn load(folder: Path, as_of: Date?) -> Archive {
+// Reads the folder as it would be with `unsaved` in it. Those take their places in the order of
+// the names, so that a fault is blamed on the same file as it would be once they were saved.
+fn load(folder: Path, as_of: Date?, unsaved: [Document] = []) -> Archive {
   claim if succeeds { result.as_of == as_of }
 
-  // Every bulletin in the folder is in the archive, unless it's dated too late.
+  // Every bulletin in the folder or in `unsaved` is in the archive, unless it's dated too late.
   claim if succeeds {
-    any io.list_names(listed) returned all { listed == folder and has_all(result, folder, all) }
+    any io.list_names(listed) returned all {
+      listed == folder and every name in all { has_source(result, folder, :saved(name)) }
+    }
+  }
+
+  claim if succeeds {
+    every document in unsaved { has_source(result, folder, :unsaved(document)) }
   }
 
   // Nothing else is, and no other file is read.
-  claim if succeeds { has_only_what_was_read(result) }
+  claim if succeeds { has_only_what_was_given(result, unsaved) }
   claim before io.read(path, _) {
     any io.list_names(_) returned all {
       any name in all {
@@ -79,13 +97,19 @@ fn load(folder: Path, as_of: Date?) -> Archive {
   }
 
   var loaded = Archive.new(as_of)
-  names = io.list_names(folder)
-  for at, name in names {
-    invariant has_all(loaded, folder, names[..at])
+  var sources = io.list_names(folder).map(name => Source.saved(name))
+  sources.append(unsaved.map(document => Source.unsaved(document)))
+  sources.sort_by(source => source.name())
+  for at, source in sources {
+    invariant every done in sources[..at] { has_source(loaded, folder, done) }
 
-    if not is_bulletin_name(name) { continue }
-    contents = io.read(file_in(folder, name))
-    loaded.add(contents) catch e { fail BadInput { message: "{name}: {e}" } }
+    contents = match source {
+      :saved(name) if is_bulletin_name(name) => io.read(file_in(folder, name))
+      :saved(_) => continue
+      :unsaved(document) => copy document.text.bytes
+    }
+
+    loaded.add(contents) catch e { fail BadInput { message: "{source.name()}: {e}" } }
   }
 
   if loaded.bulletins.is_empty() {
@@ -107,11 +131,27 @@ fn compose(counts: Str, disease: Str) -> List<Document> {
 fn save(documents: [Document], folder: Path) {
   claim never uses files except [files.read, io.make_folders, io.lock, io.save_new]
 
+  // Nothing is saved until the whole folder has been read with all that's to be saved.
+  claim load.calls.size <= 1
+  claim before io.save_new(path, contents, _) {
+    any load(from, as_of, added) returned _ {
+      from == folder and as_of is none and any document in added {
+        path == file_in(folder, document.name) and contents == document.text.bytes
+      }
+    }
+  }
+
+  claim if succeeds {
+    any load(from, as_of, _) returned _ { from == folder and as_of is none }
+  }
+
+  claim if fails BadInput(_) { io.save_new never called }
+
   io.make_folders(folder)
   _lock = io.lock("{folder}/")
   var unsaved = List<Document>()
   for document in documents {
-    path: Path = "{folder}/{document.name}"
+    path = file_in(folder, document.name)
     if not io.exists(path) {
       unsaved.push(document)
     } else if io.read(path) != document.text.bytes {
@@ -119,7 +159,8 @@ fn save(documents: [Document], folder: Path) {
     }
   }
 
-  for document in unsaved { io.save_new("{folder}/{document.name}", document.text) }
+  _ = load(folder, none, unsaved)
+  for document in unsaved { io.save_new(file_in(folder, document.name), document.text) }
 }
 
 // Whether an archive is of the folder and the date that a command asks for.
@@ -129,10 +170,13 @@ spec fn is_asked_for(command: Command, given: Archive) -> Bool {
       | :changes(folder, cutoff)
       | :totals(folder, cutoff)
     and given.as_of == cutoff.as_of
-    and any load(from, _) returned loaded { from == folder.path() and identical(loaded, given) }
+    and any load(from, _, unsaved) returned loaded {
+      from == folder.path() and unsaved.is_empty() and identical(loaded, given)
+    }
 }
 
 fn run(command: Command) {
+  claim never uses files except [files.read, save]
   claim before tables.weekly_counts(given) { is_asked_for(command, given) }
   claim before tables.reporting_delays(given) { is_asked_for(command, given) }
   claim before tables.changes(given) { is_asked_for(command, given) }

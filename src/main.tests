@@ -354,7 +354,7 @@ test "write adds nothing to a folder with a bulletin that's damaged or unreadabl
 
     write_file("b/3.txt", third)
     main_host().edit_disk(disk => { disk.denied = ["b/3.txt"] })
-    expect_write_refused("Measles", refuses(2, `"b/3.txt": permission denied`))
+    expect_write_refused("Measles", refuses(2, `"b/3.txt": access is denied`))
   })
 }
 
