@@ -280,7 +280,7 @@ test "write adds to its earlier work, but replaces nothing" with scenarios {
     write_file("counts.csv", counts)
     expect run_command(write_command).exit_code == 0
     write_file("counts.csv", counts + "\n2026,3,Ashford,3,1,")
-    expect run_command(write_command) == prints("3 bulletins written")
+    expect run_command(write_command) == prints("1 bulletin written")
 
     write_file("counts.csv", counts + "\n2026,3,Ashford,3,2,\n2026,4,Ashford,4,1,")
     expect run_command(write_command)
@@ -301,6 +301,30 @@ const two_weeks = """
   2026,1,Ashford,1,3,
   2026,2,Ashford,2,4,
   """
+
+test "write counts only the files that it made" with scenarios {
+  with_tool(() => {
+    write_file(
+      "new/2026-W01.txt",
+      """
+        WEEKLY DISEASE BULLETIN
+        Disease: Measles
+        Week: 2026-W01
+        Published: 2026-01-08
+
+        District  Total  Notes
+        Ashford       3
+
+        Footnotes
+        END
+
+        """,
+    )
+
+    expect write_from(two_weeks) == prints("1 bulletin written")
+    expect write_from(two_weeks) == prints("0 bulletins written")
+  })
+}
 
 // Every file on the machine, hidden or not.
 fn all_files() -> Map<Text, List<u8>> { main_host().edit_disk(disk => disk.files) }
