@@ -456,6 +456,24 @@ fn files_in(folder: Str) -> Map<Text, Text> {
   found
 }
 
+fn says_it_wrote(count: Int) -> CommandResult {
+  prints(if count == 1 { "1 bulletin written" } else { "{count} bulletins written" })
+}
+
+test "wherever a write is interrupted, a second one makes and counts the rest" with scenarios {
+  with_tool(() => {
+    write_file("counts.csv", two_weeks)
+    simulate(() => { _ = run_command(write_command) })
+    missing = ["new/2026-W01.txt", "new/2026-W02.txt"].count(path => read_file(path) is none)
+    expect run_command(write_command) == says_it_wrote(missing)
+    expect run_command("totals new") == prints("""
+      bulletin,published,district,status,total
+      2026-W01,2026-01-08,Ashford,reported,3
+      2026-W02,2026-01-15,Ashford,reported,7
+      """)
+  })
+}
+
 test "write goes ahead exactly when copying its bulletins in would leave a readable folder" (
   folder: Folder,
 ) with scenarios {
@@ -474,7 +492,7 @@ test "write goes ahead exactly when copying its bulletins in would leave a reada
     if written.keys().sorted().first_where(name => merged[name] != written[name]) is some(name) {
       expect writing == refuses(1, "{name} is already there, and is different")
     } else if reading.exit_code == 0 {
-      expect writing.exit_code == 0
+      expect writing == says_it_wrote(merged.size - before.size)
     } else {
       expect writing == reading
     }
