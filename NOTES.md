@@ -13,7 +13,8 @@ None.
 6. I get no numbers from a bulletin whose totals the old reader reads differently.
 7. In any year that has rows, other than the latest in my snapshot, every district has exactly one
    row for each week of that year.
-8. When `write` succeeds, its folder can be read. When it refuses, no file has been added or changed.
+8. When `write` succeeds, its folder can be read. When it refuses, no file has been added or
+   changed.
 
 ## Other rules
 - After weeks with no total, a rise is the new week's only if each of those weeks has an L or an N

@@ -33,10 +33,10 @@ Four commands read a folder of one disease's bulletins (its .txt files) and prin
 `--as-of DATE` they use only those published on or before that day. The exit code is 1 for input
 that's damaged or contradictory, and 2 for a wrong option or a file that can't be read or written.
 
-**`snapshot`** lists weekly counts. A district's `cases` for a year add up to its last printed total.
-The latest year in use ends at its latest bulletin, and each earlier one runs to its last ISO week,
-52 or 53. But a year with no bulletin at all lists no district, so it has no rows, and nothing flags
-the gap.
+**`snapshot`** lists weekly counts. A district's `cases` for a year add up to its last printed
+total. The latest year in use ends at its latest bulletin, and each earlier one runs to its last ISO
+week, 52 or 53. But a year with no bulletin at all lists no district, so it has no rows, and nothing
+flags the gap.
 
 | Status | Meaning |
 |-|-|
@@ -75,9 +75,10 @@ whose corrections are still to come.
 defaults to the Thursday after the bulletin's week.
 
 It goes ahead only if the folder, with the new bulletins in it, could be read without `--as-of`.
-Otherwise it writes nothing, and fails as reading that folder would, so the file that it names may be
-one of the new ones. A bulletin that's already there with the same name and text is left alone, which
-lets a second run finish an interrupted one.
+Otherwise it writes nothing, and fails as reading that folder would, so the file that it names may
+be one of the new ones. A bulletin that's already there with the same name and text is left alone,
+which lets a second run finish an interrupted one. The count that it prints is of the files that
+this run made.
 
 ## Before you rely on the numbers
 - A week keeps its status though a missing later bulletin may have corrected it. The only signs are
@@ -124,8 +125,8 @@ Of `write`:
   have gone into one such archive, with no date. If it refuses, it has saved nothing.
 - Nothing else changes a file, and its calls can't replace one.
 
-That it goes ahead when it should, words a refusal as reading would, and takes turns with another
-`write` is only tested. Other programs can still change the folder while it runs.
+That it goes ahead when it should, words a refusal as reading would, counts its files and takes
+turns with another `write` is only tested. Other programs can still change the folder while it runs.
 
 **Where the proofs stop.** They start from what the parser makes of a bulletin, its date included,
 and end before the CSV is written. Of the parser, it's proved only that a correction names an

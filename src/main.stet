@@ -127,8 +127,8 @@ fn compose(counts: Str, disease: Str) -> List<Document> {
 }
 
 // A published bulletin is history, so none is ever replaced. One that's already as it should be is
-// left alone, which lets a second run finish an interrupted one.
-fn save(documents: [Document], folder: Path) {
+// left alone, which lets a second run finish an interrupted one. Returns how many files it made.
+fn save(documents: [Document], folder: Path) -> Int {
   claim never uses files except [files.read, io.make_folders, io.lock, io.save_new]
 
   // Nothing is saved until the whole folder has been read with all that's to be saved.
@@ -161,6 +161,7 @@ fn save(documents: [Document], folder: Path) {
 
   _ = load(folder, none, unsaved)
   for document in unsaved { io.save_new(file_in(folder, document.name), document.text) }
+  unsaved.size
 }
 
 // Whether an archive is of the folder and the date that a command asks for.
@@ -189,8 +190,8 @@ fn run(command: Command) {
     :totals(folder, cutoff) => tables.totals(load(folder.path(), cutoff.as_of))
     :write(counts, target) => {
       documents = compose(io.read_text(counts.path()), target.disease)
-      save(documents, target.out.path())
-      "{documents.size.with_noun("bulletin", "bulletins")} written\n"
+      made = save(documents, target.out.path())
+      "{made.with_noun("bulletin", "bulletins")} written\n"
     }
   }
 
