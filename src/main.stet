@@ -129,7 +129,7 @@ fn compose(counts: Str, disease: Str) -> List<Document> {
 // A published bulletin is history, so none is ever replaced. One that's already as it should be is
 // left alone, which lets a second run finish an interrupted one. Returns how many files it made.
 fn save(documents: [Document], folder: Path) -> Int {
-  claim never uses files except [files.read, io.make_folders, io.lock, io.save_new]
+  claim never uses files except [files.read, io.make_folders, io.lock, io.save_new, io.sync]
 
   // Nothing is saved until the whole folder has been read with all that's to be saved.
   claim load.calls.size <= 1
@@ -161,6 +161,9 @@ fn save(documents: [Document], folder: Path) -> Int {
 
   _ = load(folder, none, unsaved)
   for document in unsaved { io.save_new(file_in(folder, document.name), document.text) }
+
+  // An interrupted run may have left a file whose name hasn't reached the disk.
+  io.sync(folder)
   unsaved.size
 }
 
