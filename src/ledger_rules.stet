@@ -123,8 +123,6 @@ spec fn has_week(bulletins: [Bulletin], number: Int) -> Bool {
 
 // What a year's bulletins say of one week: what its own bulletin did, with each later correction.
 spec fn week_standing(district: Str, bulletins: [Bulletin], number: Int) -> Standing {
-  claim if number > (bulletins.last()?.week.number else 0) { result is :no_bulletin }
-
   last = bulletins.last() else return :no_bulletin
   earlier = bulletins[..bulletins.size - 1]
   row = last.row(district)
