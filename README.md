@@ -120,12 +120,12 @@ Of the numbers that `snapshot`, `changes` and `delays` are printed from:
 - A week is `no_bulletin` exactly when its bulletin is missing and no late report has filled it.
 - The changes that are assigned to a week add up to its count, and the others to what's unassigned.
 
-Of `write`:
+Of the step in `write` that saves the bulletins:
 - It neither saves anything nor succeeds until the folder's bulletins, and all those that it saves,
   have gone into one such archive, with no date. If it refuses, it has saved nothing.
 - Nothing else changes a file, and its calls can't replace one.
 
-That it goes ahead when it should, words a refusal as reading would, counts its files and takes
+That `write` goes ahead when it should, words a refusal as reading would, counts its files and takes
 turns with another `write` is only tested. Other programs can still change the folder while it runs.
 
 **Where the proofs stop.** They start from what the parser makes of a bulletin, its date included,
