@@ -5,16 +5,18 @@ None.
 
 ## Rules that must always hold
 1. My snapshot never uses a bulletin that was published after its date.
-2. A district's weekly counts and unassigned corrections add up exactly to its printed total.
+2. A district's weekly counts and unassigned corrections for a year add up exactly to the latest
+   total printed for that year by my snapshot's date, in either table.
 3. A district that failed to report never looks as if it reported zero, nor the other way round.
 4. A late correction goes to the week that its footnote names, and never counts as new cases.
 5. If the bulletins don't say which week some cases belong to, I'm told so, and get no guess. No
    week has a negative count.
-6. I get no numbers from a bulletin whose totals the old reader reads differently.
+6. I get no numbers from a bulletin whose totals the old reader reads differently, in either year.
 7. In any year that has rows, other than the latest in my snapshot, every district has exactly one
    row for each week of that year.
 8. When `write` succeeds, its folder can be read. When it refuses, no file has been added or
    changed.
+9. A revision of last year never changes this year's counts, and never counts as new cases.
 
 ## Other rules
 - After weeks with no total, a rise is the new week's only if each of those weeks has an L or an N
@@ -26,11 +28,19 @@ None.
   late report for a week that was already reported.
 - An N footnote for a week that looked reported makes it `no_report` from then on. Any cases that it
   had are unassigned, it no longer counts in the delays, and an L footnote can fill it.
-- A district that a bulletin leaves out is treated as having sent nothing.
-- A district with no total yet has no `unassigned` row.
+- A district that a bulletin leaves out of its own table is treated as having sent nothing. Leaving
+  it out of last year's table says nothing.
+- A row in last year's table lists its district in last year only, even if that year has no
+  bulletin. Its footnotes act on last year's weeks by the rules above. Whatever else has changed
+  since the district's previous total for that year, or 0, is `unexplained`.
+- A district with no total yet for a year, in either table, has no `unassigned` row.
 - A bulletin is refused if it's dated before its week was over, or before an earlier week's.
 - It's also refused if it has a footnote that no row uses, a row with two footnotes for one week or
   two U footnotes, a number over 999,999,999, or no END.
+- It's refused if `Revised totals for` names any year but the one before its own, in four digits,
+  comes twice or has no rows. So too if a row under it has `..`, repeats a district or names a week
+  that last year didn't have. A mark that's in both tables has to fit both.
+- A line with two spaces in it is a row and never that heading, since a district may have any name.
 - A .txt file whose date can't be read stops every snapshot, since it might belong in any of them.
   Hidden files and subfolders' files are ignored.
 - The .txt may be in capitals. A subfolder whose name ends that way is an error.
@@ -38,3 +48,9 @@ None.
 - `write` prints a bulletin for every week from a year's first to its last in the counts. It never
   replaces one, and writes nothing if one that's there is different. That's reported before any
   other fault in the folder.
+- `write` prints a row whose `for_year` is the year before as L, R or U in last year's table, and
+  never prints N there. The total carries on from the counts, and not from other files in the
+  folder. The row doesn't list its district this year, or add a bulletin to last year.
+- `write` refuses any other `for_year` but the row's own year. It also refuses a last-year row that
+  has no `cases`, names a week that its year didn't have, would make a count or total negative, or
+  is for a district that the counts don't list in last year's own bulletins.
