@@ -1,6 +1,6 @@
 // Reads one bulletin, with its footnotes. legacy/bulletins.py describes the layout.
 import time { Date }
-import ./week { Week, WeekNumber }
+import ./week { Week, WeekNumber, weeks_in }
 
 // A bulletin's numbers have at most nine digits.
 pub type Count = Int where 0 <= it <= 999_999_999
@@ -22,15 +22,20 @@ pub fn Footnote.week(self) -> WeekNumber? {
 // A district's total for the year so far, and the footnotes that are marked on it.
 pub data Row { total: Count, footnotes: List<Footnote> = [] }
 
-// A district that's listed as having sent nothing has none for its row.
+// A district that's listed as having sent nothing has none for its row. `last_year_rows` is the
+// table of revised totals, and is empty if there isn't one.
 pub type Bulletin {
   pub readonly disease: Text,
   pub readonly week: Week,
   pub readonly published: Date,
   pub readonly rows: Map<Text, Row?>,
+  pub readonly last_year_rows: Map<Text, Row>,
 } where week.sunday < published
   claim every _, row in @rows { row_looks_back(row, @week.number) }
   claim every _, row in @rows { names_weeks_once(row) }
+  claim every _, row in @last_year_rows {
+    @week.year > 0 and stays_within(row, weeks_in(@week.year - 1)) and names_weeks_once(row)
+  }
 
 // Only an earlier week can be corrected, though the bulletin's own can be said to be missing.
 spec fn looks_back(footnote: Footnote, current: Int) -> Bool {
@@ -47,6 +52,10 @@ pub spec fn row_looks_back(row: Row?, current: Int) -> Bool {
   } else {
     true
   }
+}
+
+pub spec fn stays_within(row: Row, last_week: Int) -> Bool {
+  every note in row.footnotes { (note.week() else 0) <= last_week }
 }
 
 // No row says two things about one week, so the order of its footnotes doesn't matter.
@@ -103,7 +112,8 @@ pub fn parse(contents: [u8]) -> Bulletin {
     fail lines.at(4).malformed("expected the columns District, Total and Notes")
   }
 
-  Bulletin { disease, week: covered, published, rows: parse_body(lines, covered.number) }
+  (rows, last_year_rows) = parse_body(lines, covered)
+  Bulletin { disease, week: covered, published, rows, last_year_rows }
 }
 
 // A line that isn't blank, without the spaces around it.
@@ -136,11 +146,49 @@ fn Line.columns(self) -> List<Str> {
   @text.split_text("  ").map(cell => cell.trim_chars(" ")).filter(cell => not cell.is_empty())
 }
 
+const heading_start = "Revised totals for "
+
+// A district could have such a name, but its row would have a second column.
+fn Line.is_heading(self) -> Bool { @text.starts_with(heading_start) and @columns().size == 1 }
+
+// The table that a row is in decides which weeks its footnotes may name.
+type Table = own(current: WeekNumber) | last_year(last_week: WeekNumber)
+
+spec fn suits(footnote: Footnote, table: Table) -> Bool {
+  match table {
+    :own(current) => looks_back(footnote, current)
+    :last_year(last_week) => (footnote.week() else 0) <= last_week
+  }
+}
+
 type Definition { line: Line, footnote: Footnote, is_used: Bool = false }
 
-fn parse_body(lines: Lines, current: WeekNumber) -> Map<Text, Row?> {
+fn Definition.check_week(self, table: Table) {
+  claim succeeds == suits(@footnote, table)
+
+  number = @footnote.week() else return
+  match table {
+    :own(current) => {
+      latest = if @footnote is :still_missing(_) { current } else { current - 1 }
+      if number > latest { fail @line.malformed("week {number} isn't an earlier week") }
+    }
+    :last_year(last_week) => {
+      if number > last_week { fail @line.malformed("last year had no week {number}") }
+    }
+  }
+}
+
+fn parse_body(lines: Lines, covered: Week) -> (Map<Text, Row?>, Map<Text, Row>) {
   claim if succeeds {
-    every _, row in result { row_looks_back(row, current) and names_weeks_once(row) }
+    every _, row in result.0 {
+      row_looks_back(row, covered.number) and names_weeks_once(row)
+    }
+  }
+
+  claim if succeeds {
+    every _, row in result.1 {
+      covered.year > 0 and stays_within(row, weeks_in(covered.year - 1)) and names_weeks_once(row)
+    }
   }
 
   body = lines.all[5..]
@@ -149,12 +197,21 @@ fn parse_body(lines: Lines, current: WeekNumber) -> Map<Text, Row?> {
   divider = body[..end].find_where(line => line.text == "Footnotes")
     else fail body[end].malformed("expected Footnotes before END")
 
-  var definitions = parse_definitions(body[divider + 1..end], current)
+  heading = body[..divider].find_where(line => line.is_heading())
+  own = Table.own(covered.number)
+  only_table = if heading is none { own } else { none }
+  var definitions = parse_definitions(body[divider + 1..end], only_table)
   var rows = Map<Text, Row?>()
-  for line in body[..divider] {
-    (district, row) = parse_row(line, edit definitions)
+  for line in body[..heading else divider] {
+    (district, row) = parse_row(line, own, edit definitions)
     if rows.has(district) { fail line.malformed("{district} is listed twice") }
     rows[district] = row
+  }
+
+  last_year_rows = if heading is some(at) {
+    parse_last_year(body[at], body[at + 1..divider], covered.year, edit definitions)
+  } else {
+    Map<Text, Row>()
   }
 
   // A mark that was lost in copying would turn a correction into new cases.
@@ -162,14 +219,47 @@ fn parse_body(lines: Lines, current: WeekNumber) -> Map<Text, Row?> {
     if not definition.is_used { fail definition.line.malformed("no row is marked {mark}") }
   }
 
+  (rows, last_year_rows)
+}
+
+fn parse_last_year(
+  heading: Line,
+  lines: [Line],
+  this_year: time.Year,
+  edit definitions: Map<Text, Definition>,
+) -> Map<Text, Row> {
+  claim if succeeds {
+    every _, row in result {
+      this_year > 0 and stays_within(row, weeks_in(this_year - 1)) and names_weeks_once(row)
+    }
+  }
+
+  if this_year == 0 or heading.after(heading_start) != (this_year - 1).zero_pad(4) {
+    fail heading.malformed("only last year's totals can be revised")
+  }
+
+  if lines.is_empty() {
+    fail heading.malformed("there are no revised totals under this")
+  }
+
+  table = Table.last_year(weeks_in(this_year - 1))
+  var rows = Map<Text, Row>()
+  for line in lines {
+    if line.is_heading() {
+      fail line.malformed("there's already a table of revised totals")
+    }
+
+    (district, some(row)) = parse_row(line, table, edit definitions)
+      else fail line.malformed("a revised total can't be ..")
+    if rows.has(district) { fail line.malformed("{district} is listed twice") }
+    rows[district] = row
+  }
+
   rows
 }
 
-fn parse_definitions(lines: [Line], current: WeekNumber) -> Map<Text, Definition> {
-  claim if succeeds {
-    every _, definition in result { looks_back(definition.footnote, current) }
-  }
-
+// With two tables, a footnote's week can't be checked until a row shows which year it's in.
+fn parse_definitions(lines: [Line], only_table: Table?) -> Map<Text, Definition> {
   var definitions = Map<Text, Definition>()
   for line in lines {
     (mark, code) = line.text.cut(' ')
@@ -177,12 +267,9 @@ fn parse_definitions(lines: [Line], current: WeekNumber) -> Map<Text, Definition
     footnote = parse_footnote(code else "")
       else fail line.malformed("expected a code such as L W02 4, R W02 +3, U -1 or N W02")
 
-    latest = if footnote is :still_missing(_) { current } else { current - 1 }
-    if footnote.week() is some(number) and number > latest {
-      fail line.malformed("week {number} isn't an earlier week")
-    }
-
-    definitions[mark] = Definition { line, footnote }
+    definition = Definition { line, footnote }
+    if only_table is some(table) { definition.check_week(table) }
+    definitions[mark] = definition
   }
 
   definitions
@@ -205,7 +292,7 @@ fn parse_amount(text: Str) -> Amount? {
   if text.starts_with("+") or text.starts_with("-") { Amount.of(try text.to_int()) } else { none }
 }
 
-fn parse_row(line: Line, edit definitions: Map<Text, Definition>) -> (Text, Row?) {
+fn parse_row(line: Line, table: Table, edit definitions: Map<Text, Definition>) -> (Text, Row?) {
   claim every mark, definition in definitions {
     (old definitions).has(mark) and (old definitions)[mark].footnote == definition.footnote
   }
@@ -214,6 +301,10 @@ fn parse_row(line: Line, edit definitions: Map<Text, Definition>) -> (Text, Row?
     every note in row.footnotes {
       any _, definition in old definitions { definition.footnote == note }
     }
+  }
+
+  claim if succeeds and result.1 is some(row) {
+    every note in row.footnotes { suits(note, table) }
   }
 
   claim if succeeds { names_weeks_once(result.1) }
@@ -231,6 +322,7 @@ fn parse_row(line: Line, edit definitions: Map<Text, Definition>) -> (Text, Row?
   var footnotes = List<Footnote>()
   for mark in marks {
     edit definition = definitions.get(mark) else fail line.malformed("there's no footnote {mark}")
+    definition.check_week(table)
     definition.is_used = true
     footnote = definition.footnote
     if footnotes.any(other => other.week() == footnote.week()) {

@@ -32,9 +32,13 @@ test "a byte-order mark, CR LF and trailing spaces change nothing" {
   expect parse("\u{feff}" + sample.replace("\n", " \r\n")) == parse(sample)
 }
 
-fn problem_after(original: Str, replacement: Str) -> Text {
-  _ = parse(sample.replace(original, replacement)) catch e { return "{e}" }
+fn problem_in(text: Str) -> Text {
+  _ = parse(text) catch e { return "{e}" }
   "accepted"
+}
+
+fn problem_after(original: Str, replacement: Str) -> Text {
+  problem_in(sample.replace(original, replacement))
 }
 
 test "a damaged heading is refused" {
@@ -109,5 +113,90 @@ test "bytes that aren't UTF-8 are refused, but don't hide the date" {
 test "no changed byte causes a panic" (position: u16, byte: u8) {
   var damaged = copy sample.bytes
   damaged[Int(position) % sample.size] = byte
+  _ = parse(damaged) catch _ { return }
+}
+
+const january = """
+  WEEKLY DISEASE BULLETIN
+  Disease: Measles
+  Week: 2027-W02
+  Published: 2027-01-21
+
+  District  Total  Notes
+  Ashford       5  a
+  Carrow       ..
+
+  Revised totals for 2026
+  Ashford      49  a,b,c
+  Brook End    14  d,e
+
+  Footnotes
+  a  R W01 +1
+  b  R W52 +2
+  c  U -1
+  d  L W53 4
+  e  N W51
+  END
+  """
+
+test "last year's table is read apart from the bulletin's own, and may share its marks" {
+  parsed = parse(january)
+  expect parsed.rows.keys() == ["Ashford", "Carrow"]
+  expect parsed.rows["Ashford"] == Row { total: 5, footnotes: [:revised(1, 1)] }
+  expect parsed.last_year_rows.keys() == ["Ashford", "Brook End"]
+  expect parsed.last_year_rows["Ashford"]
+    == Row { total: 49, footnotes: [:revised(1, 1), :revised(52, 2), :undated(-1)] }
+  expect parsed.last_year_rows["Brook End"]
+    == Row { total: 14, footnotes: [:late(53, 4), :still_missing(51)] }
+  expect parse(sample).last_year_rows.is_empty()
+}
+
+fn in_january(original: Str, replacement: Str) -> Text {
+  problem_in(january.replace(original, replacement))
+}
+
+test "last year's heading names last year, comes once and has rows" {
+  expect in_january("for 2026", "for {each("2025", "2027", "02026", "+2026", "2026 3", "x")}")
+    == "line 10: only last year's totals can be revised"
+  expect in_january("Brook End", "Revised totals for 2026\nBrook End")
+    == "line 12: there's already a table of revised totals"
+  expect in_january("Ashford      49  a,b,c\nBrook End    14  d,e", "")
+    == "line 10: there are no revised totals under this"
+  expect problem_in(january.replace("2027", "0000").replace("2026", each("-001", "-0001", "9999")))
+    == "line 10: only last year's totals can be revised"
+}
+
+test "a damaged row for last year is refused" {
+  expect in_january("14  d,e", "..") == "line 12: a revised total can't be .."
+  expect in_january("Brook End", "Ashford") == "line 12: Ashford is listed twice"
+  expect in_january("14", each("-14", "1000000000", ".."))
+    == "line 12: expected a total of up to nine digits, or .. with no marks"
+  expect in_january("d,e", "d,z") == "line 12: there's no footnote z"
+  expect in_january("d,e", "d") == "line 19: no row is marked e"
+  expect in_january("N W51", "N W53")
+    == "line 12: footnote e covers the same week as another, or is a second U"
+}
+
+test "a footnote has to name a week of each row's year" {
+  expect in_january("5  a", "5  a,b") == "line 16: week 52 isn't an earlier week"
+  expect in_january("R W01", "R W02") == "line 15: week 2 isn't an earlier week"
+
+  after_short_year = january.replace("2026", "2025").replace("2027", "2026")
+  expect problem_in(after_short_year.replace("L W53 4", each("L W53 4", "R W53 +4", "N W53")))
+    == "line 18: last year had no week 53"
+  expect problem_in(after_short_year.replace("L W53 4", each("L W52 4", "R W52 +4", "N W52")))
+    == "accepted"
+}
+
+test "a district may be named like the heading" {
+  name = "Revised totals for 2026"
+  parsed = parse(january.replace("Ashford", name))
+  expect parsed.rows.keys() == [name, "Carrow"]
+  expect parsed.last_year_rows.keys() == [name, "Brook End"]
+}
+
+test "no changed byte causes a panic when there are two tables" (position: u16, byte: u8) {
+  var damaged = copy january.bytes
+  damaged[Int(position) % january.size] = byte
   _ = parse(damaged) catch _ { return }
 }
