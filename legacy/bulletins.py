@@ -24,6 +24,13 @@ A footnote's cases are included in the total that it's marked on. Its codes are:
     R W02 +3   A revision: week 2 had 3 more cases than was reported.
     U -1       A correction that belongs to no stated week.
     N W02      There's still no report for week 2. This may name the bulletin's own week.
+
+Between its rows and "Footnotes", a bulletin may restate some districts' whole totals for last year:
+
+    Revised totals for 2025
+    Ashford        49  a,c
+
+None of these is "..". A footnote names a week of its row's year, so one may serve in both tables.
 """
 
 import datetime
@@ -32,6 +39,7 @@ from collections import defaultdict
 from dataclasses import dataclass, field
 
 TITLE = "WEEKLY DISEASE BULLETIN"
+HEADING = "Revised totals for {:04}"
 NO_REPORT = ".."
 MAX_CASES = 999_999_999
 
@@ -125,13 +133,32 @@ def write_bulletins(disease, reports):
 
 def read_totals(text):
     """Returns each district's printed total, or None if it sent nothing. Footnotes are ignored."""
+    return read_tables(text)[0]
+
+
+def read_tables(text):
+    """Returns the totals for the bulletin's own year, and then the revised ones for last year."""
     lines = [line.strip(" ") for line in re.split(r"\r?\n", text.removeprefix("\ufeff"))]
     lines = [line for line in lines if line]
     if lines[:1] != [TITLE] or "Footnotes" not in lines:
         raise ValueError("this isn't a bulletin")
 
+    body = lines[5 : lines.index("Footnotes")]
+    year = re.match(r"Week: ([0-9]{4})-", lines[2]) if body else None
+    heading = year and HEADING.format(int(year[1]) - 1)
+    if heading not in body:
+        return _read_rows(body), {}
+
+    at = body.index(heading)
+    revised = _read_rows(body[at + 1 :])
+    if not revised or None in revised.values():
+        raise ValueError("last year's table has no rows, or a row with no total")
+    return _read_rows(body[:at]), revised
+
+
+def _read_rows(lines):
     totals = {}
-    for line in lines[5 : lines.index("Footnotes")]:
+    for line in lines:
         row = re.fullmatch(r"(.+?)  +([0-9]+|\.\.)(  +[a-z,]+)?", line)
         if not row or row[1] in totals:
             raise ValueError(f"can't read the row {line!r}")

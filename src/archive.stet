@@ -2,7 +2,7 @@
 // alone, so this is the one place where a later bulletin has to be kept out.
 import time { Date }
 import ./bulletin { Bulletin }
-import ./old_module { OldModule }
+import ./old_module { OldModule, Totals }
 
 // With no date, it takes every bulletin.
 pub type Archive { pub readonly as_of: Date?, pub readonly bulletins: List<Bulletin> }
@@ -118,19 +118,34 @@ fn check_totals(parsed: Bulletin, contents: [u8]) {
     fail Conflict { problem: "the old reader refuses it: {e.reason}" }
   }
 
-  if disputed_district(parsed, old_totals) is some(district) {
+  if disputed_district(parsed, old_totals.this_year) is some(district) {
     fail Conflict { problem: "the old reader disagrees about the total for {district}" }
+  }
+
+  if disputed_revision(parsed, old_totals.last_year) is some(district) {
+    fail Conflict { problem: "the old reader disagrees about last year's total for {district}" }
   }
 }
 
-spec fn agree(parsed: Bulletin, old_totals: Map<Text, Int?>) -> Bool {
+spec fn agree(parsed: Bulletin, old_totals: Totals) -> Bool {
+  agree_on_this_year(parsed, old_totals.this_year)
+    and agree_on_last_year(parsed, old_totals.last_year)
+}
+
+spec fn agree_on_this_year(parsed: Bulletin, old_totals: Map<Text, Int?>) -> Bool {
   (every district, row in parsed.rows {
     old_totals.has(district) and old_totals[district] == row?.total
   }) and every district, _ in old_totals { parsed.rows.has(district) }
 }
 
+spec fn agree_on_last_year(parsed: Bulletin, old_totals: Map<Text, Int>) -> Bool {
+  (every district, row in parsed.last_year_rows {
+    old_totals.has(district) and old_totals[district] == row.total
+  }) and every district, _ in old_totals { parsed.last_year_rows.has(district) }
+}
+
 fn disputed_district(parsed: Bulletin, old_totals: Map<Text, Int?>) -> Text? {
-  claim (result is none) == agree(parsed, old_totals)
+  claim (result is none) == agree_on_this_year(parsed, old_totals)
 
   for district, row in parsed.rows {
     old_total = old_totals.get(district) else return district
@@ -139,6 +154,21 @@ fn disputed_district(parsed: Bulletin, old_totals: Map<Text, Int?>) -> Text? {
 
   for district, _ in old_totals {
     if not parsed.rows.has(district) { return district }
+  }
+
+  none
+}
+
+fn disputed_revision(parsed: Bulletin, old_totals: Map<Text, Int>) -> Text? {
+  claim (result is none) == agree_on_last_year(parsed, old_totals)
+
+  for district, row in parsed.last_year_rows {
+    old_total = old_totals.get(district) else return district
+    if old_total != row.total { return district }
+  }
+
+  for district, _ in old_totals {
+    if not parsed.last_year_rows.has(district) { return district }
   }
 
   none

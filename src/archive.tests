@@ -63,7 +63,7 @@ test "a date that's out of order is refused wherever it comes" {
 }
 
 fn when_old_reader_says(totals: [(Text, Int?)]) -> Text {
-  OldModule.read_totals.answer_next(Map.of_pairs(totals))
+  OldModule.read_totals.answer_next(Totals { this_year: Map.of_pairs(totals), last_year: Map() })
   weeks_in("", [first])
 }
 
@@ -76,6 +76,29 @@ test "any difference from the old reader's totals is refused" {
   expect when_old_reader_says([("Ashford", 3), ("Brook End", none), ("X", 1)]) == "{refusal} X"
 }
 
+const revising = printed("2026-W01", "2026-01-08", "A  3\nRevised totals for 2025\nA  40\nB  0")
+
+fn when_old_reader_splits(this_year: [(Text, Int?)], last_year: [(Text, Int)]) -> Text {
+  OldModule.read_totals.answer_next(Totals {
+    this_year: Map.of_pairs(this_year),
+    last_year: Map.of_pairs(last_year),
+  })
+
+  weeks_in("", [revising])
+}
+
+test "the old reader has to agree about last year's totals too, year by year" {
+  refusal = "the old reader disagrees about last year's total for"
+  expect weeks_in("", [revising]) == "2026-W01"
+  expect when_old_reader_splits([("A", 3)], [("B", 0), ("A", 40)]) == "2026-W01"
+  expect when_old_reader_splits([("A", 3)], [("A", 3), ("B", 0)]) == "{refusal} A"
+  expect when_old_reader_splits([("A", 3)], [("A", 40)]) == "{refusal} B"
+  expect when_old_reader_splits([("A", 3)], []) == "{refusal} A"
+  expect when_old_reader_splits([("A", 3)], [("A", 40), ("B", 0), ("X", 1)]) == "{refusal} X"
+  expect when_old_reader_splits([("A", 3), ("B", 0)], [("A", 40)])
+    == "the old reader disagrees about the total for B"
+}
+
 test "a bulletin that the old reader can't read is refused" {
   expect weeks_in("", [printed("2026-W01", "2026-01-08", "Ashford  3  *", "*  U +1")])
     == "the old reader refuses it: can't read the row 'Ashford  3  *'"
@@ -83,7 +106,8 @@ test "a bulletin that the old reader can't read is refused" {
 
 test "a bulletin is refused if the old reader takes a long number for its total" {
   mark = "99999999999999999999"
-  expect weeks_in("", [printed("2026-W01", "2026-01-08", "Ashford  3  {mark}", "{mark}  U +1")])
+  rows = "{each("", "Revised totals for 2025\n")}Ashford  3  {mark}"
+  expect weeks_in("", [printed("2026-W01", "2026-01-08", rows, "{mark}  U +1")])
     == "the old reader refuses it: the total for 'Ashford  3' has more than nine digits"
 }
 

@@ -186,6 +186,79 @@ test "delays says how much was known after each week" with scenarios {
   })
 }
 
+fn with_revisions(scene: fn()) {
+  with_tool(() => {
+    for index, text in [
+      printed("2026-W51", "2026-12-24", "Ashford  30\nBrook End  8"),
+      printed("2026-W52", "2026-12-31", "Ashford  37\nBrook End  10"),
+      printed("2026-W53", "2027-01-07", "Ashford  46\nBrook End  .."),
+      printed(
+        "2027-W01",
+        "2027-01-14",
+        "Ashford  5\nRevised totals for 2026\nAshford  49  a,b\nBrook End  14  c",
+        "a  R W52 +1\nb  R W53 +2\nc  L W53 4",
+      ),
+      printed(
+        "2027-W02",
+        "2027-01-21",
+        "Ashford  13  a\nRevised totals for 2026\nBrook End  15  b,c,d",
+        "a  R W01 +1\nb  U -1\nc  R W53 +3\nd  R W51 +1",
+      ),
+      printed(
+        "2027-W03",
+        "2027-01-28",
+        "Ashford  13\nRevised totals for 2026\nAshford  49  a",
+        "a  N W52",
+      ),
+    ] {
+      write_file("b/{index}.txt", text)
+    }
+
+    scene()
+  })
+}
+
+test "totals lists last year's rows after the bulletin's own" with scenarios {
+  with_revisions(() => {
+    expect run_command("totals b") == prints("""
+      bulletin,published,district,status,total
+      2026-W51,2026-12-24,Ashford,reported,30
+      2026-W51,2026-12-24,Brook End,reported,8
+      2026-W52,2026-12-31,Ashford,reported,37
+      2026-W52,2026-12-31,Brook End,reported,10
+      2026-W53,2027-01-07,Ashford,reported,46
+      2026-W53,2027-01-07,Brook End,no_report,
+      2027-W01,2027-01-14,Ashford,reported,5
+      2027-W01,2027-01-14,Ashford,last_year,49
+      2027-W01,2027-01-14,Brook End,last_year,14
+      2027-W02,2027-01-21,Ashford,reported,13
+      2027-W02,2027-01-21,Brook End,last_year,15
+      2027-W03,2027-01-28,Ashford,reported,13
+      2027-W03,2027-01-28,Ashford,last_year,49
+      """)
+  })
+}
+
+test "totals keeps last year's rows in their printed order" with scenarios {
+  with_tool(() => {
+    write_file("b/1.txt", printed("2026-W01", "2026-01-08", "Revised totals for 2025\nB  1\nA  0"))
+    expect run_command("totals b") == prints("""
+      bulletin,published,district,status,total
+      2026-W01,2026-01-08,B,last_year,1
+      2026-W01,2026-01-08,A,last_year,0
+      """)
+  })
+}
+
+test "a revision of a week that last year didn't have is refused" with scenarios {
+  with_tool(() => {
+    rows = "Ashford  2\nRevised totals for 2025\nAshford  40  a"
+    write_file("b/2026-W01.txt", printed("2026-W01", "2026-01-08", rows, "a  R W53 +1"))
+    expect run_command("snapshot b")
+      == refuses(1, "2026-W01.txt: line 10: last year had no week 53")
+  })
+}
+
 test "bad input is named, and no table is printed" with scenarios {
   with_tool(() => {
     expect run_command("totals gone") == refuses(2, `"gone": no such file or folder`)

@@ -1,20 +1,20 @@
 """The Python side of old_module.stet."""
 
 import bulletins
-from stet import Document, Rejected
+from stet import Document, Rejected, Totals
 
 
 def read_totals(text):
     try:
-        totals = bulletins.read_totals(text)
+        this_year, last_year = bulletins.read_tables(text)
     except ValueError as error:
         raise Rejected(str(error)) from None
 
     # The old reader takes a number of any size, but Stet can't be handed one.
-    for district, total in totals.items():
+    for district, total in [*this_year.items(), *last_year.items()]:
         if total is not None and total > bulletins.MAX_CASES:
             raise Rejected(f"the total for {district!r} has more than nine digits")
-    return totals
+    return Totals(this_year, last_year)
 
 
 def write_bulletins(disease, reports):

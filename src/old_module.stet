@@ -18,12 +18,14 @@ pub Report is csv.Csv
 
 pub data Document { name: Text, text: Text }
 
+// A bulletin's two tables. A district that sent nothing has none.
+pub data Totals { this_year: Map<Text, Int?>, last_year: Map<Text, Int> }
+
 // The Python module's reason for refusing its input.
 pub data Rejected { reason: Text }
 
 pub port OldModule {
-  // A district that sent nothing has none.
-  read_totals(text: Str) readonly -> Map<Text, Int?> fails Rejected
+  read_totals(text: Str) readonly -> Totals fails Rejected
 
   write_bulletins(disease: Str, reports: [Report]) readonly -> List<Document> fails Rejected
 }

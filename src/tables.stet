@@ -25,6 +25,16 @@ pub fn totals(archive: Archive) -> Text {
       status = if row is none { "no_report" } else { "reported" }
       out.write_row(["{bulletin.week}", "{bulletin.published}", district, status, cell(row?.total)])
     }
+
+    for district, row in bulletin.last_year_rows {
+      out.write_row([
+        "{bulletin.week}",
+        "{bulletin.published}",
+        district,
+        "last_year",
+        "{row.total}",
+      ])
+    }
   }
 
   out.take_text()

@@ -9,7 +9,7 @@ import unittest
 sys.dont_write_bytecode = True
 sys.path.insert(0, str(pathlib.Path(__file__).resolve().parent.parent / "legacy"))
 
-from bulletins import Report, read_totals, write_bulletins
+from bulletins import Report, read_tables, read_totals, write_bulletins
 
 THIRD_WEEK = """\
 WEEKLY DISEASE BULLETIN
@@ -28,6 +28,26 @@ b  L W02 4
 c  U -1
 d  L W01 0
 e  N W02
+END
+"""
+
+NEW_YEAR = """\
+WEEKLY DISEASE BULLETIN
+Disease: Measles
+Week: 2027-W01
+Published: 2027-01-14
+
+District  Total  Notes
+Ashford       5
+
+Revised totals for 2026
+Ashford      49  a,b
+Brook End    14  c
+
+Footnotes
+a  R W52 +1
+b  R W53 +2
+c  L W53 4
 END
 """
 
@@ -89,6 +109,23 @@ class Bulletins(unittest.TestCase):
         for text in ["", THIRD_WEEK.replace("14", "l4"), THIRD_WEEK.replace("Carrow", "Ashford")]:
             with self.subTest(text), self.assertRaises(ValueError):
                 read_totals(text)
+
+    def test_last_years_totals_are_read_apart(self):
+        self.assertEqual(read_tables(NEW_YEAR), ({"Ashford": 5}, {"Ashford": 49, "Brook End": 14}))
+        self.assertEqual(read_totals(NEW_YEAR), {"Ashford": 5})
+        self.assertEqual(read_tables(THIRD_WEEK)[1], {})
+
+    def test_a_damaged_table_for_last_year_is_refused(self):
+        for original, replacement in [
+            ("for 2026", "for 2025"),
+            ("for 2026", "for 2027"),
+            ("Brook End", "Revised totals for 2026\nBrook End"),
+            ("Ashford      49  a,b\nBrook End    14  c", ""),
+            ("14  c", ".."),
+            ("Brook End", "Ashford"),
+        ]:
+            with self.subTest(replacement), self.assertRaises(ValueError):
+                read_tables(NEW_YEAR.replace(original, replacement))
 
 
 if __name__ == "__main__":
