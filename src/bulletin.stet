@@ -63,7 +63,7 @@ pub spec fn names_weeks_once(row: Row?) -> Bool {
   if row is some(printed) { has_distinct_weeks(printed.footnotes) } else { true }
 }
 
-spec fn has_distinct_weeks(footnotes: [Footnote]) -> Bool {
+pub spec fn has_distinct_weeks(footnotes: [Footnote]) -> Bool {
   every later, second in footnotes {
     every first in footnotes[..later] { first.week() != second.week() }
   }
@@ -74,6 +74,12 @@ pub fn Bulletin.row(self, district: Str) -> Row? {
   claim result == if @rows.has(district) { @rows[district] } else { none }
 
   try @rows.get(district)
+}
+
+pub fn Bulletin.last_year_row(self, district: Str) -> Row? {
+  claim result == if @last_year_rows.has(district) { @last_year_rows[district] } else { none }
+
+  try @last_year_rows.get(district)
 }
 
 pub data Malformed { line: Int, problem: Text }

@@ -1,8 +1,10 @@
 // Turns one district's totals for one year into weekly counts.
 part ledger_rules
 
-import time { Date }
-import ./bulletin { Bulletin, Footnote, Row, names_weeks_once, row_looks_back }
+import time { Date, Year }
+import ./bulletin {
+  Bulletin, Footnote, Row, has_distinct_weeks, names_weeks_once, row_looks_back, stays_within,
+}
 import ./week { Week, WeekNumber }
 
 pub type Cases = Int where it >= 0
@@ -33,10 +35,12 @@ pub fn Kind.is_assigned(self) -> Bool { self is :new | :late | :revised }
 pub data Change { bulletin: Week, published: Date, kind: Kind, week: WeekNumber?, cases: Int }
 
 pub type Ledger {
+  pub readonly year: Year,
   pub readonly figures: List<Figure> = [],  // Week 1 comes first.
   pub readonly unassigned: Int = 0,
   pub readonly total: Int = 0,
-  pub readonly total_week: WeekNumber? = none,  // The last week for which a total was printed.
+  pub readonly has_total: Bool = false,         // Whether either table has printed one.
+  pub readonly total_week: WeekNumber? = none,  // The year's last week that had a total.
   pub readonly changes: List<Change> = [],
 }
   claim @figures.sum(figure => figure.cases() else 0) + @unassigned == @total
@@ -47,24 +51,34 @@ pub type Ledger {
   claim @changes.sum(change => unassigned_cases(change)) == @unassigned
 
   // A bulletin's own week gets only new cases, and an earlier one only corrections.
-  claim every change in @changes { is_in_its_place(change) }
+  claim every change in @changes { is_in_its_place(change, @year) }
 
-// `bulletins` are one year's. The figures run to `last_week`, even if the bulletins stop before it.
-pub fn Ledger.of(district: Str, bulletins: [Bulletin], last_week: Size) -> Ledger {
-  proved require in_week_order(bulletins)
-  proved require every bulletin in bulletins { bulletin.week.number <= last_week }
-  claim result.total == last_printed_total(district, bulletins)
-  claim result.figures.size == last_week
+  // A revision of last year never counts as new cases.
+  claim every change in @changes { change.kind is not :new or change.bulletin.year == @year }
+
+// `bulletins` are the year's own, and those of `next_year` may revise it. The figures run to
+// `last_week`, even if the bulletins stop before it.
+pub fn Ledger.of(
+  district: Str,
+  year: Year,
+  bulletins: [Bulletin],
+  next_year: [Bulletin],
+  last_week: Size,
+) -> Ledger {
+  proved require are_for(year, bulletins, next_year, last_week)
+  claim result.year == year and result.figures.size == last_week
+  claim result.total == latest_total(district, bulletins, next_year)
+  claim result.has_total == has_any_total(district, bulletins, next_year)
 
   // A week is shown as reported exactly when the last bulletin to speak of it says that it was.
   claim every index, figure in result.figures {
-    was_reported(figure) == last_word_is_report(district, bulletins, index + 1)
+    was_reported(figure) == latest_word_is_report(district, bulletins, next_year, index + 1)
   }
 
   // Each week has exactly the status and the count that the rules give it.
-  claim follows_rules(result.figures, district, bulletins)
+  claim follows_rules(result.figures, district, bulletins, next_year)
 
-  var ledger = Ledger {}
+  var ledger = Ledger { year }
   for at, bulletin in bulletins {
     invariant ledger.total == last_printed_total(district, bulletins[..at])
     invariant (ledger.total_week else 0) == last_total_week(district, bulletins[..at])
@@ -86,14 +100,66 @@ pub fn Ledger.of(district: Str, bulletins: [Bulletin], last_week: Size) -> Ledge
 
   prove ledger.figures.size == (bulletins.last()?.week.number else 0)
   ledger.figures.grow_to(last_week, :no_bulletin)
+  for at, bulletin in next_year {
+    invariant ledger.year == year and ledger.figures.size == last_week
+    invariant ledger.total == latest_total(district, bulletins, next_year[..at])
+    invariant every number in 1..=last_week {
+      standing_at(ledger.figures, number)
+        == latest_standing(district, bulletins, next_year[..at], number)
+    }
+
+    invariant every number in 1..=last_week {
+      was_reported(ledger.figures[number - 1])
+        == latest_word_is_report(district, bulletins, next_year[..at], number)
+    }
+
+    if bulletin.last_year_row(district) is some(row) { ledger.revise(bulletin, row) }
+  }
+
   ledger
 }
 
+// Takes a row from next year's table of revised totals, which has no week of its own.
+fn Ledger.revise(edit self, bulletin: Bulletin, row: Row) {
+  proved require bulletin.week.year == @year + 1 and @figures.size <= 53
+  proved require stays_within(row, @figures.size) and names_weeks_once(row)
+  claim @year == old @year and @figures.size == old @figures.size
+  claim @total == row.total and @has_total
+
+  // Each week gets exactly the corrections that name it, and no share of what's unexplained.
+  claim every number in 1..=@figures.size {
+    standing_at(@figures, number)
+      == corrected_by_row(standing_at(old @figures, number), number, row)
+  }
+
+  claim every number in 1..=@figures.size {
+    was_reported(@figures[number - 1])
+      == (not has_denial(row.footnotes, number)
+        and (was_reported((old @figures)[number - 1]) or has_late_report(row.footnotes, number)))
+  }
+
+  // A week changes only if a footnote names it.
+  claim every index, figure in old @figures {
+    @figures[index] == figure or any note in row.footnotes { note.week() == index + 1 }
+  }
+
+  @apply_all(bulletin, row.footnotes)
+  rest = row.total - @total
+  if rest != 0 {
+    @total += rest
+    @unassigned += rest
+    @changes.push(change_in(bulletin, :unexplained, none, rest))
+  }
+
+  @has_total = true
+}
+
 fn Ledger.post(edit self, bulletin: Bulletin, row: Row?) {
-  proved require @figures.size < bulletin.week.number
+  proved require bulletin.week.year == @year and @figures.size < bulletin.week.number
   proved require row_looks_back(row, bulletin.week.number) and names_weeks_once(row)
   claim @figures.size == bulletin.week.number
   claim @total == (row?.total else old @total)
+  claim @year == old @year and @has_total == (old @has_total or row is not none)
   claim every number in 1..=53 {
     (number <= @figures.size and was_reported(@figures[number - 1]))
       == (not denies_report(row, number)
@@ -151,25 +217,7 @@ fn Ledger.post(edit self, bulletin: Bulletin, row: Row?) {
 
   current = bulletin.week.number
   gap = @gap_before(current, printed.footnotes)
-  spec before = @figures
-  for at, footnote in printed.footnotes {
-    invariant @figures.size == before.size
-    invariant every number in 1..current {
-      standing_at(@figures, number)
-        == corrected_by_all(standing_at(before, number), number, printed.footnotes[..at])
-    }
-
-    invariant @total == old @total + printed.footnotes[..at].sum(note => footnoted_cases(note))
-    invariant every number in 1..=53 {
-      (number <= @figures.size and was_reported(@figures[number - 1]))
-        == (not has_denial(printed.footnotes[..at], number)
-          and ((number <= before.size and was_reported(before[number - 1]))
-            or has_late_report(printed.footnotes[..at], number)))
-    }
-
-    @apply(bulletin, footnote)
-  }
-
+  @apply_all(bulletin, printed.footnotes)
   rest = printed.total - @total
   figure = own_figure(rest, gap, printed.footnotes.has(:still_missing(current)))
   @figures.push(figure)
@@ -181,6 +229,7 @@ fn Ledger.post(edit self, bulletin: Bulletin, row: Row?) {
     @changes.push(change_in(bulletin, :unexplained, none, rest))
   }
 
+  @has_total = true
   @total_week = current
 }
 
@@ -222,8 +271,51 @@ fn own_figure(rest: Int, gap: Gap, is_still_missing: Bool) -> Figure {
   }
 }
 
+fn Ledger.apply_all(edit self, bulletin: Bulletin, footnotes: [Footnote]) {
+  proved require can_correct(bulletin, @year, @figures.size) and has_distinct_weeks(footnotes)
+  proved require every footnote in footnotes {
+    if footnote is :late(number, _) | :revised(number, _) { number <= @figures.size }
+  }
+
+  claim @year == old @year and @has_total == old @has_total and @total_week == old @total_week
+  claim @total == old @total + footnotes.sum(note => footnoted_cases(note))
+  claim @figures.size == old @figures.size
+  claim every index, figure in old @figures {
+    @figures[index] == figure or any note in footnotes { note.week() == index + 1 }
+  }
+
+  claim every number in 1..=@figures.size {
+    standing_at(@figures, number)
+      == corrected_by_all(standing_at(old @figures, number), number, footnotes)
+  }
+
+  claim every number in 1..=@figures.size {
+    was_reported(@figures[number - 1])
+      == (not has_denial(footnotes, number)
+        and (was_reported((old @figures)[number - 1]) or has_late_report(footnotes, number)))
+  }
+
+  for at, footnote in footnotes {
+    invariant @figures.size == old @figures.size
+    invariant every number in 1..=@figures.size {
+      standing_at(@figures, number)
+        == corrected_by_all(standing_at(old @figures, number), number, footnotes[..at])
+    }
+
+    invariant @total == old @total + footnotes[..at].sum(note => footnoted_cases(note))
+    invariant every number in 1..=@figures.size {
+      was_reported(@figures[number - 1])
+        == (not has_denial(footnotes[..at], number)
+          and (was_reported((old @figures)[number - 1])
+            or has_late_report(footnotes[..at], number)))
+    }
+
+    @apply(bulletin, footnote)
+  }
+}
+
 fn Ledger.apply(edit self, bulletin: Bulletin, footnote: Footnote) {
-  proved require @figures.size == bulletin.week.number - 1
+  proved require can_correct(bulletin, @year, @figures.size)
   proved require if footnote is :late(number, _) | :revised(number, _) { number <= @figures.size }
   claim @total == old @total + footnoted_cases(footnote)
   claim @figures.size == old @figures.size

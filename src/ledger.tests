@@ -1,7 +1,7 @@
 import ./samples { printed }
 
 // Each item is one week's total and footnote codes, as in "9; R W01 +2", or "lost" or "unlisted".
-fn ledger_of(weeks: [Str]) -> Ledger {
+fn bulletins_of(year: Int, heading: Str, weeks: [Str]) -> List<Bulletin> {
   var bulletins = List<Bulletin>()
   for index, item in weeks {
     if item == "lost" { continue }
@@ -12,18 +12,24 @@ fn ledger_of(weeks: [Str]) -> Ledger {
       footnotes.add("m{at}  {code}\n")
     }
 
-    row = if item == "unlisted" { "" } else { "A  {parts[0]}  {marks.join(",")}" }
-    text = printed("2026-W{(index + 1).zero_pad(2)}", "2027-01-08", row, footnotes)
+    row = if item == "unlisted" { "" } else { "{heading}\nA  {parts[0]}  {marks.join(",")}" }
+    text = printed("{year}-W{(index + 1).zero_pad(2)}", "{year + 1}-01-08", row, footnotes)
     bulletins.push(bulletin.parse(text))
   }
 
-  Ledger.of("A", bulletins, weeks.size)
+  bulletins
 }
 
-// Shows the weekly figures, and then what's unassigned.
-fn outcome(weeks: [Str]) -> Text {
-  ledger = ledger_of(weeks)
-  figures = ledger.figures.map(figure => match figure {
+fn ledger_of(weeks: [Str], revisions: [Str] = []) -> Ledger {
+  next_year = bulletins_of(2027, "Revised totals for 2026", revisions)
+  last_week = if revisions.is_empty() { weeks.size } else { 53 }
+  Ledger.of("A", 2026, bulletins_of(2026, "", weeks), next_year, last_week)
+}
+
+// Shows the figures for `weeks`, and then what's unassigned.
+fn outcome(weeks: [Str], revisions: [Str] = []) -> Text {
+  ledger = ledger_of(weeks, revisions)
+  figures = ledger.figures[..weeks.size].map(figure => match figure {
     :reported(cases) => "{cases}"
     :no_report => "no_report"
     :no_bulletin => "no_bulletin"
@@ -105,6 +111,31 @@ test "a footnote accounts only for the silent week that it names" {
   expect outcome(["..", "..", "..", "13; L W01 4; N W03"])
     == "4 no_report no_report unseparated | 9"
   expect outcome(["..", "..", "13; N W02; L W01 4"]) == "4 no_report 9 | 0"
+}
+
+test "each footnote code acts on last year's weeks as it would have within the year" {
+  expect outcome(["3", "8"], ["9; R W01 +2; R W02 -1"]) == "5 4 | 0"
+  expect outcome(["3", each("..", "lost")], ["7; L W02 4"]) == "3 4 | 0"
+  expect outcome(["3", "8"], ["6; U -2"]) == "3 5 | -2"
+  expect outcome(["3", "8"], ["8; N W02"]) == "3 no_report | 5"
+  expect outcome(["3", "8"], ["8; N W02", "12; L W02 4"]) == "3 4 | 5"
+  expect outcome(["3", "lost"], ["3; N W02"]) == "3 no_bulletin | 0"
+  expect outcome(["3", "8"], ["4; R W01 -4"]) == "3 5 | -4"
+  expect outcome(["3", ".."], ["8; L W01 4; R W02 +1"]) == "3 no_report | 5"
+}
+
+test "what a revised total's footnotes don't explain goes to no week" {
+  expect outcome(["3", ".."], ["9"]) == "3 no_report | 6"
+  expect outcome(["3", "8"], ["2; R W02 +1"]) == "3 6 | -7"
+  expect outcome(["..", ".."], ["9; L W02 4"]) == "no_report 4 | 5"
+  expect outcome(["3"], ["5; R W01 +2", each("unlisted", "lost"), "6; R W01 +1"]) == "6 | 0"
+  expect ledger_of(["3"], ["3", "5", "4"]).changes.map(change => "{change.kind} {change.cases}")
+    == ["new 3", "unexplained 2", "unexplained -1"]
+}
+
+test "a revised total of zero is a total, and being left out is none" {
+  expect ledger_of([".."], ["0"]).has_total
+  expect not ledger_of([".."], ["unlisted"]).has_total
 }
 
 // What the next total does with a silent week's cases. The Python module always prints a footnote,

@@ -2,9 +2,21 @@
 // bulletins, and are kept apart from the code so that one slip can't change both.
 part of ledger
 
-pub spec fn last_printed_total(district: Str, bulletins: [Bulletin]) -> Int {
+spec fn last_printed_total(district: Str, bulletins: [Bulletin]) -> Int {
   last = bulletins.last() else return 0
   last.row(district)?.total else last_printed_total(district, bulletins[..bulletins.size - 1])
+}
+
+// The last total in next year's tables of revised totals, or else the year's own last one.
+pub spec fn latest_total(district: Str, bulletins: [Bulletin], next_year: [Bulletin]) -> Int {
+  last = next_year.last() else return last_printed_total(district, bulletins)
+  last.last_year_row(district)?.total
+    else latest_total(district, bulletins, next_year[..next_year.size - 1])
+}
+
+spec fn has_any_total(district: Str, bulletins: [Bulletin], next_year: [Bulletin]) -> Bool {
+  (any bulletin in bulletins { bulletin.row(district) is not none })
+    or any bulletin in next_year { bulletin.last_year_row(district) is not none }
 }
 
 // Whether a row stands for a report on its bulletin's own week.
@@ -39,6 +51,20 @@ spec fn last_word_is_report(district: Str, bulletins: [Bulletin], number: Int) -
     or last_word_is_report(district, bulletins[..bulletins.size - 1], number)
 }
 
+// A revised total is no report for any week, though its footnotes can show one or deny one.
+spec fn latest_word_is_report(
+  district: Str,
+  bulletins: [Bulletin],
+  next_year: [Bulletin],
+  number: Int,
+) -> Bool {
+  last = next_year.last() else return last_word_is_report(district, bulletins, number)
+  row = last.last_year_row(district)
+  if denies_report(row, number) { return false }
+  (row is some(printed) and has_late_report(printed.footnotes, number))
+    or latest_word_is_report(district, bulletins, next_year[..next_year.size - 1], number)
+}
+
 spec fn was_reported(figure: Figure) -> Bool { figure is :reported(_) | :unseparated }
 
 spec fn footnoted_cases(footnote: Footnote) -> Int {
@@ -53,6 +79,25 @@ pub spec fn in_week_order(bulletins: [Bulletin]) -> Bool {
   every later, second in bulletins {
     every first in bulletins[..later] { first.week.number < second.week.number }
   }
+}
+
+// Whether these are a year's bulletins and the next year's, and name no week after `last_week`.
+pub spec fn are_for(
+  year: Year,
+  bulletins: [Bulletin],
+  next_year: [Bulletin],
+  last_week: Int,
+) -> Bool {
+  in_week_order(bulletins)
+    and (every own in bulletins { own.week.year == year and own.week.number <= last_week })
+    and (every later in next_year { later.week.year == year + 1 })
+    and (next_year.is_empty() or last_week == week.weeks_in(year))
+}
+
+// Whether a bulletin comes just after a year's first `weeks`, or else in the next year.
+spec fn can_correct(bulletin: Bulletin, year: Int, weeks: Int) -> Bool {
+  (bulletin.week.year == year and bulletin.week.number == weeks + 1)
+    or (bulletin.week.year == year + 1 and weeks <= 53)
 }
 
 // A Figure whose count has no upper limit.
@@ -136,14 +181,31 @@ spec fn week_standing(district: Str, bulletins: [Bulletin], number: Int) -> Stan
   own_standing(row, last.week.number, last_printed_total(district, earlier), since, is_any_lost)
 }
 
+// What the year's own bulletins said of a week, with each of next year's corrections.
+spec fn latest_standing(
+  district: Str,
+  bulletins: [Bulletin],
+  next_year: [Bulletin],
+  number: Int,
+) -> Standing {
+  last = next_year.last() else return week_standing(district, bulletins, number)
+  was = latest_standing(district, bulletins, next_year[..next_year.size - 1], number)
+  corrected_by_row(was, number, last.last_year_row(district))
+}
+
 // A week that the ledger hasn't reached has no bulletin yet.
 spec fn standing_at(figures: [Figure], number: Int) -> Standing {
   if 1 <= number <= figures.size { standing(figures[number - 1]) } else { :no_bulletin }
 }
 
-pub spec fn follows_rules(figures: [Figure], district: Str, bulletins: [Bulletin]) -> Bool {
+pub spec fn follows_rules(
+  figures: [Figure],
+  district: Str,
+  bulletins: [Bulletin],
+  next_year: [Bulletin],
+) -> Bool {
   figures.size >= (bulletins.last()?.week.number else 0) and every index, figure in figures {
-    standing(figure) == week_standing(district, bulletins, index + 1)
+    standing(figure) == latest_standing(district, bulletins, next_year, index + 1)
   }
 }
 
@@ -161,11 +223,12 @@ spec fn unassigned_cases(change: Change) -> Int {
   if change.kind is :undated | :unplaceable | :unexplained | :retracted { change.cases } else { 0 }
 }
 
-spec fn is_in_its_place(change: Change) -> Bool {
-  match change.kind {
-    :new => change.week == change.bulletin.number
-    :late | :revised | :unplaceable => change.week is some(named) and named < change.bulletin.number
+spec fn is_in_its_place(change: Change, year: Int) -> Bool {
+  printed_in = (change.bulletin.year, change.bulletin.number)
+  year <= change.bulletin.year <= year + 1 and match change.kind {
+    :new => change.week is some(named) and (year, named) == printed_in
+    :late | :revised | :unplaceable => change.week is some(named) and (year, named) < printed_in
     :undated | :unexplained => change.week is none
-    :retracted => change.week is some(named) and named <= change.bulletin.number
+    :retracted => change.week is some(named) and (year, named) <= printed_in
   }
 }

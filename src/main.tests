@@ -250,6 +250,97 @@ test "totals keeps last year's rows in their printed order" with scenarios {
   })
 }
 
+test "a snapshot shows last year as it had been revised by then" with scenarios {
+  with_revisions(() => {
+    expect run_command("snapshot b --as-of 2027-01-14") == prints("""
+      year,district,week,status,cases
+      {no_bulletin_rows(2026, "Ashford", 50)}
+      2026,Ashford,51,unseparated,
+      2026,Ashford,52,reported,8
+      2026,Ashford,53,reported,11
+      2026,Ashford,,unassigned,30
+      {no_bulletin_rows(2026, "Brook End", 50)}
+      2026,Brook End,51,unseparated,
+      2026,Brook End,52,reported,2
+      2026,Brook End,53,reported,4
+      2026,Brook End,,unassigned,8
+      2027,Ashford,1,reported,5
+      2027,Ashford,,unassigned,0
+      """)
+    expect run_command("snapshot b --as-of 2027-01-13").stdout.contains("Ashford,53,reported,9\n")
+  })
+}
+
+test "changes lists a revision under the year revised, with its bulletin" with scenarios {
+  with_revisions(() => {
+    expect run_command("changes b") == prints("""
+      year,district,bulletin,published,kind,week,cases
+      2026,Ashford,2026-W51,2026-12-24,unexplained,,30
+      2026,Ashford,2026-W52,2026-12-31,retracted,52,7
+      2026,Ashford,2026-W53,2027-01-07,new,53,9
+      2026,Ashford,2027-W01,2027-01-14,retracted,52,1
+      2026,Ashford,2027-W01,2027-01-14,revised,53,2
+      2026,Brook End,2026-W51,2026-12-24,unexplained,,8
+      2026,Brook End,2026-W52,2026-12-31,new,52,2
+      2026,Brook End,2027-W01,2027-01-14,late,53,4
+      2026,Brook End,2027-W02,2027-01-21,undated,,-1
+      2026,Brook End,2027-W02,2027-01-21,revised,53,3
+      2026,Brook End,2027-W02,2027-01-21,unplaceable,51,1
+      2026,Brook End,2027-W02,2027-01-21,unexplained,,-2
+      2027,Ashford,2027-W01,2027-01-14,new,1,5
+      2027,Ashford,2027-W02,2027-01-21,revised,1,1
+      2027,Ashford,2027-W02,2027-01-21,new,2,7
+      2027,Ashford,2027-W03,2027-01-28,new,3,0
+      """)
+  })
+}
+
+test "delays counts across the new year" with scenarios {
+  with_revisions(() => {
+    expect run_command("delays b") == prints("""
+      weeks_late,reports,added,withdrawn,net,percent_known
+      0,5,23,0,23,69.7
+      1,1,7,0,7,90.9
+      2,0,3,0,3,100.0
+      unknown,0,47,3,44,
+      """)
+  })
+}
+
+test "a revision gives rows to a year whose bulletins are all missing" with scenarios {
+  with_tool(() => {
+    rows = "Ashford  9  a\nCarrow  ..\nRevised totals for 2025\nCarrow  20  b,a"
+    write_file("b/2026-W01.txt", printed("2026-W01", "2026-01-08", "Ashford  2\nCarrow  .."))
+    write_file("b/2026-W02.txt", printed("2026-W02", "2026-01-15", rows, "a  R W01 +3\nb  L W52 6"))
+    expect run_command("snapshot b") == prints("""
+      year,district,week,status,cases
+      {no_bulletin_rows(2025, "Carrow", 51)}
+      2025,Carrow,52,reported,6
+      2025,Carrow,,unassigned,14
+      2026,Ashford,1,reported,5
+      2026,Ashford,2,reported,4
+      2026,Ashford,,unassigned,0
+      2026,Carrow,1,no_report,
+      2026,Carrow,2,no_report,
+      """)
+  })
+}
+
+test "the first and last years that there are can be read" with scenarios {
+  with_tool(() => {
+    write_file("b/1.txt", printed("0000-W01", "0000-02-01", "A  1"))
+    write_file("b/2.txt", printed("0001-W01", "0001-02-01", "Revised totals for 0000\nA  3"))
+    write_file("b/3.txt", printed("9999-W01", "9999-02-01", "A  4\nRevised totals for 9998\nA  5"))
+    expect run_command("changes b") == prints("""
+      year,district,bulletin,published,kind,week,cases
+      0,A,0000-W01,0000-02-01,new,1,1
+      0,A,0001-W01,0001-02-01,unexplained,,2
+      9998,A,9999-W01,9999-02-01,unexplained,,5
+      9999,A,9999-W01,9999-02-01,new,1,4
+      """)
+  })
+}
+
 test "a revision of a week that last year didn't have is refused" with scenarios {
   with_tool(() => {
     rows = "Ashford  2\nRevised totals for 2025\nAshford  40  a"

@@ -7,22 +7,26 @@ import ./week
 
 pub data Account { year: Year, district: Text, ledger: Ledger }
 
-// Has an account for each district in each year whose bulletins list it, by year and then by name.
+// Has an account for each district in each year that lists it, by year and then by name. A row in
+// a table of revised totals lists its district in the year revised.
 pub fn accounts(archive: Archive) -> List<Account> {
   claim every account in result {
     account.ledger.figures.sum(figure => figure.cases() else 0) + account.ledger.unassigned
-      == ledger.last_printed_total(
+      == ledger.latest_total(
         account.district,
         archive.bulletins.filter(bulletin => bulletin.week.year == account.year),
+        archive.bulletins.filter(bulletin => bulletin.week.year == account.year + 1),
       )
   }
 
   claim every account in result {
-    ledger.follows_rules(
-      account.ledger.figures,
-      account.district,
-      archive.bulletins.filter(bulletin => bulletin.week.year == account.year),
-    )
+    account.ledger.year == account.year
+      and ledger.follows_rules(
+        account.ledger.figures,
+        account.district,
+        archive.bulletins.filter(bulletin => bulletin.week.year == account.year),
+        archive.bulletins.filter(bulletin => bulletin.week.year == account.year + 1),
+      )
   }
 
   claim every account in result { ends_when_it_should(account, archive.bulletins) }
@@ -31,26 +35,28 @@ pub fn accounts(archive: Archive) -> List<Account> {
     every district, _ in bulletin.rows { has_account(result, bulletin.week.year, district) }
   }
 
+  claim every bulletin in archive.bulletins {
+    every district, _ in bulletin.last_year_rows {
+      has_account(result, bulletin.week.year - 1, district)
+    }
+  }
+
   // A district that was in twice would have its cases counted twice.
   claim has_no_repeats(result)
 
   latest = archive.bulletins.last()?.week else return []
-  by_year = archive.bulletins.group_by(bulletin => bulletin.week.year)
+  by_year = archive.bulletins.group_by(bulletin => Int(bulletin.week.year))
   var all = List<Account>()
-  for year, bulletins in by_year {
-    invariant every done, group in by_year {
-      _rest.has(done) or every bulletin in group {
-        every district, _ in bulletin.rows { has_account(all, done, district) }
-      }
-    }
 
-    invariant has_no_repeats(all) and every account in all { not _rest.has(account.year) }
-
+  // Even the year before the first bulletin's may have been revised, unless that's the year 0.
+  for year in max(archive.bulletins[0].week.year - 1, 0)..latest.year + 1 {
+    bulletins = by_year.get(year) else []
+    next_year = by_year.get(year + 1) else []
     proof year_is_in_week_order(archive.bulletins, year)
     prove identical(bulletins, archive.bulletins.filter(bulletin => bulletin.week.year == year))
     prove ledger.in_week_order(bulletins)
     last_week = if year < latest.year { week.weeks_in(year) } else { latest.number }
-    all.append(accounts_for_year(year, bulletins, last_week))
+    all.append(accounts_for_year(year, bulletins, next_year, last_week))
   }
 
   all
@@ -87,29 +93,43 @@ spec fn has_account(all: [Account], year: Int, district: Str) -> Bool {
   any account in all { account.year == year and account.district == district }
 }
 
-fn accounts_for_year(year: Year, bulletins: [Bulletin], last_week: Size) -> List<Account> {
-  proved require ledger.in_week_order(bulletins)
-  proved require every bulletin in bulletins { bulletin.week.number <= last_week }
+fn accounts_for_year(
+  year: Year,
+  bulletins: [Bulletin],
+  next_year: [Bulletin],
+  last_week: Size,
+) -> List<Account> {
+  proved require ledger.are_for(year, bulletins, next_year, last_week)
   claim every account in result {
     account.year == year
+      and account.ledger.year == year
       and account.ledger.figures.size == last_week
-      and account.ledger.total == ledger.last_printed_total(account.district, bulletins)
-      and ledger.follows_rules(account.ledger.figures, account.district, bulletins)
+      and account.ledger.total == ledger.latest_total(account.district, bulletins, next_year)
+      and ledger.follows_rules(account.ledger.figures, account.district, bulletins, next_year)
   }
 
   claim every bulletin in bulletins {
     every district, _ in bulletin.rows { has_account(result, year, district) }
   }
 
+  claim every bulletin in next_year {
+    every district, _ in bulletin.last_year_rows { has_account(result, year, district) }
+  }
+
   claim has_no_repeats(result)
 
-  districts(bulletins)
-    .map(district => Account { year, district, ledger: Ledger.of(district, bulletins, last_week) })
+  districts(bulletins, next_year).map(district => {
+    Account { year, district, ledger: Ledger.of(district, year, bulletins, next_year, last_week) }
+  })
 }
 
-fn districts(bulletins: [Bulletin]) -> List<Text> {
+fn districts(bulletins: [Bulletin], next_year: [Bulletin]) -> List<Text> {
   claim every bulletin in bulletins {
     every district, _ in bulletin.rows { result.has(district) }
+  }
+
+  claim every bulletin in next_year {
+    every district, _ in bulletin.last_year_rows { result.has(district) }
   }
 
   claim every later, name in result { not result[..later].has(name) }
@@ -123,5 +143,6 @@ fn districts(bulletins: [Bulletin]) -> List<Text> {
     names.extend(bulletin.rows.keys())
   }
 
+  for bulletin in next_year { names.extend(bulletin.last_year_rows.keys()) }
   names.keys().sorted()
 }

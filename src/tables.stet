@@ -56,7 +56,7 @@ pub fn weekly_counts(archive: Archive) -> Text {
     }
 
     // A district that has never reported has no total, and nothing should suggest that it's zero.
-    if account.ledger.total_week is not none {
+    if account.ledger.has_total {
       out.write_row([year, account.district, "", "unassigned", "{account.ledger.unassigned}"])
     }
   }
@@ -86,7 +86,7 @@ pub fn changes(archive: Archive) -> Text {
 pub fn reporting_delays(archive: Archive) -> Text {
   var delays = Delays {}
   for account in accounts(archive) {
-    for change in account.ledger.changes { delays.add(change) }
+    for change in account.ledger.changes { delays.add(change, account.year) }
   }
 
   var out = start_table(["weeks_late", "reports", "added", "withdrawn", "net", "percent_known"])
