@@ -49,7 +49,8 @@ class Report:
     """Cases that a district sent in time for one bulletin.
 
     The first report for a week is its count, and any later one is added to that. With no week, it's
-    an undated correction. With no cases, it only has the district listed.
+    an undated correction. With no cases, it only has the district listed. If `for_year` is the year
+    before, the week is one of that year's, and the cases go in the bulletin's revised totals.
     """
 
     year: int
@@ -58,6 +59,7 @@ class Report:
     week: int | None
     cases: int | None
     published: datetime.date | None = None
+    for_year: int | None = None
 
 
 @dataclass
@@ -70,12 +72,29 @@ class _District:
 
     def receive(self, bulletin, reports):
         """Adds one bulletin's reports, and returns the total to print and its footnotes."""
+        reports = [report for report in reports if report.cases is not None]
+        if not reports:
+            return NO_REPORT, []
+
+        dated, undated = self._add(reports, last_week=bulletin, own_week=bulletin)
+        since_last_total = range(self.last_printed + 1, bulletin + 1)
+        missing = [f"N W{week:02}" for week in since_last_total if week not in self.counts]
+        self.last_printed = bulletin
+        return str(self.total), dated + missing + undated
+
+    def revise(self, year, reports):
+        """Like `receive`, for a bulletin that comes in the year after this one."""
+        if any(report.cases is None for report in reports):
+            raise ValueError("a revision has no cases")
+        last_week = datetime.date(year, 12, 28).isocalendar().week
+        dated, undated = self._add(reports, last_week, own_week=None)
+        return str(self.total), dated + undated
+
+    def _add(self, reports, last_week, own_week):
+        """Adds the cases, and returns the footnotes for those with a week and those without."""
         cases_by_week = defaultdict(int)
         for report in reports:
-            if report.cases is not None:
-                cases_by_week[report.week] += report.cases
-        if not cases_by_week:
-            return NO_REPORT, []
+            cases_by_week[report.week] += report.cases
 
         self.total += sum(cases_by_week.values())
         if not 0 <= self.total <= MAX_CASES:
@@ -86,22 +105,16 @@ class _District:
         undated = cases_by_week.pop(None, None)
         notes = []
         for week, cases in sorted(cases_by_week.items()):
-            if not 1 <= week <= bulletin:
+            if not 1 <= week <= last_week:
                 raise ValueError(f"it can't report on week {week}")
             if week in self.counts:
                 notes.append(f"R W{week:02} {cases:+}")
-            elif week < bulletin:
+            elif week != own_week:
                 notes.append(f"L W{week:02} {cases}")
             self.counts[week] = self.counts.get(week, 0) + cases
             if self.counts[week] < 0:
                 raise ValueError(f"week {week} would have {self.counts[week]} cases")
-
-        since_last_total = range(self.last_printed + 1, bulletin + 1)
-        notes += [f"N W{week:02}" for week in since_last_total if week not in self.counts]
-        if undated is not None:
-            notes.append(f"U {undated:+}")
-        self.last_printed = bulletin
-        return str(self.total), notes
+        return notes, [] if undated is None else [f"U {undated:+}"]
 
 
 def write_bulletins(disease, reports):
@@ -114,20 +127,28 @@ def write_bulletins(disease, reports):
     for report in reports:
         _check_name(report.district)
         _week_end(report.year, report.bulletin)
+        if report.for_year not in (None, report.year, report.year - 1):
+            raise ValueError(f"a bulletin of {report.year} can't report on {report.for_year}")
         by_year[report.year][report.bulletin].append(report)
 
     bulletins = []
     published = datetime.date.min
+    districts_by_year = {}
     for year, by_bulletin in sorted(by_year.items()):
-        districts = defaultdict(_District)
+        districts = districts_by_year[year] = defaultdict(_District)
+        last_year = districts_by_year.pop(year - 1, {})
         for week in range(1, max(by_bulletin) + 1):
             label = f"{year:04}-W{week:02}"
+            own = [report for report in by_bulletin[week] if report.for_year != year - 1]
+            revisions = [report for report in by_bulletin[week] if report.for_year == year - 1]
             try:
                 published = _publication_date(_week_end(year, week), by_bulletin[week], published)
-                rows = _rows(districts, week, by_bulletin[week])
+                rows = _rows(districts, week, own)
+                revised = _revised_rows(last_year, year - 1, revisions)
             except ValueError as error:
                 raise ValueError(f"{label}: {error}") from None
-            bulletins.append((f"{label}.txt", _layout(disease, label, published, rows)))
+            text = _layout(disease, label, published, rows, HEADING.format(year - 1), revised)
+            bulletins.append((f"{label}.txt", text))
     return bulletins
 
 
@@ -189,12 +210,16 @@ def _publication_date(week_end, reports, previous):
     return published
 
 
-def _rows(districts, week, reports):
-    """A district is listed from its first report of the year onward."""
+def _by_district(reports):
     by_district = defaultdict(list)
     for report in reports:
         by_district[report.district].append(report)
+    return by_district
 
+
+def _rows(districts, week, reports):
+    """A district is listed from its first report of the year onward."""
+    by_district = _by_district(reports)
     rows = []
     for name in sorted(districts.keys() | by_district.keys()):
         try:
@@ -204,22 +229,47 @@ def _rows(districts, week, reports):
     return rows
 
 
+def _revised_rows(districts, year, reports):
+    """`districts` are those that `year` listed. Only one with a report here gets a row."""
+    rows = []
+    for name, own_reports in sorted(_by_district(reports).items()):
+        try:
+            if name not in districts:
+                raise ValueError("the counts don't list it in that year's bulletins")
+            rows.append((name, *districts[name].revise(year, own_reports)))
+        except ValueError as error:
+            raise ValueError(f"{name}, for {year}: {error}") from None
+    return rows
+
+
 def _mark(index):
     """Marks run a, b, ..., z, aa, ab and so on."""
     return (_mark(index // 26 - 1) if index >= 26 else "") + chr(ord("a") + index % 26)
 
 
-def _layout(disease, label, published, rows):
-    marks = {}
-    table = [("District", "Total", "Notes")]
-    for name, total, notes in rows:
-        row_marks = [marks.setdefault(note, _mark(len(marks))) for note in notes]
-        table.append((name, total, ",".join(row_marks)))
+def _marked(rows, marks):
+    """Swaps each row's footnotes for their marks, and adds any new ones to `marks`."""
+    return [
+        (name, total, ",".join(marks.setdefault(note, _mark(len(marks))) for note in notes))
+        for name, total, notes in rows
+    ]
 
-    name_width = max(len(name) for name, _, _ in table)
-    total_width = max(len(total) for _, total, _ in table)
+
+def _layout(disease, label, published, rows, heading, revised_rows):
+    marks = {}
+    table = [("District", "Total", "Notes"), *_marked(rows, marks)]
+    revised = _marked(revised_rows, marks)
+
+    # The totals of both tables end in one column.
+    width = max(len(name) for name, _, _ in table) + max(len(total) for _, total, _ in table)
+    width = max([width, *(len(name) + len(total) for name, total, _ in revised)])
+
+    def line(name, total, row_marks):
+        return f"{name}  {total:>{width - len(name)}}  {row_marks}".rstrip(" ")
+
     lines = [TITLE, f"Disease: {disease}", f"Week: {label}", f"Published: {published}", ""]
-    for name, total, row_marks in table:
-        lines.append(f"{name:<{name_width}}  {total:>{total_width}}  {row_marks}".rstrip(" "))
+    lines += [line(*row) for row in table]
+    if revised:
+        lines += ["", heading, *(line(*row) for row in revised)]
     lines += ["", "Footnotes", *(f"{mark}  {note}" for note, mark in marks.items()), "END"]
     return "\n".join(lines) + "\n"

@@ -170,6 +170,7 @@ test "whatever numbers Python is given, it refuses them or they read back" (draw
     Report { ..usual, week: drawn.week },
     Report { ..usual, cases: drawn.cases },
     Report { ..usual, published: drawn.published },
+    Report { ..usual, for_year: drawn.for_year },
   )
 
   documents = OldModule.write_bulletins("Measles", [report]) catch _ { return }

@@ -121,7 +121,8 @@ fn load(folder: Path, as_of: Date?, unsaved: [Document] = []) -> Archive {
 }
 
 fn compose(counts: Str, disease: Str) -> List<Document> {
-  reports = csv.decode<Report>(counts, ',') catch e { fail BadInput { message: "{e}" } }
+  options = csv.RecordOptions { allow_missing: ["for_year"] }
+  reports = csv.decode<Report>(counts, ',', options) catch e { fail BadInput { message: "{e}" } }
   if reports.is_empty() { fail BadInput { message: "there are no counts" } }
   OldModule.write_bulletins(disease, reports) catch e { fail BadInput { message: e.reason } }
 }

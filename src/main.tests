@@ -574,6 +574,84 @@ test "counts that can't be printed are refused" with scenarios {
   })
 }
 
+const across_years = """
+  year,bulletin,district,week,cases,published,for_year
+  2025,51,Ashford,51,30,,
+  2025,52,Ashford,52,9,,2025
+  2025,52,Brook End,51,4,,
+  2026,1,Ashford,1,5,,
+  2026,1,Ashford,52,2,,2025
+  2026,2,Ashford,2,7,,
+  2026,2,Ashford,,-1,,2025
+  2026,2,Brook End,52,6,,2025
+  """
+
+test "write puts last year's cases in a table of revised totals" with scenarios {
+  with_tool(() => {
+    expect write_from(across_years) == prints("54 bulletins written")
+    expect run_command("changes new") == prints("""
+      year,district,bulletin,published,kind,week,cases
+      2025,Ashford,2025-W51,2025-12-25,new,51,30
+      2025,Ashford,2025-W52,2026-01-01,new,52,9
+      2025,Ashford,2026-W01,2026-01-08,revised,52,2
+      2025,Ashford,2026-W02,2026-01-15,undated,,-1
+      2025,Brook End,2025-W52,2026-01-01,late,51,4
+      2025,Brook End,2026-W02,2026-01-15,late,52,6
+      2026,Ashford,2026-W01,2026-01-08,new,1,5
+      2026,Ashford,2026-W02,2026-01-15,new,2,7
+      """)
+  })
+}
+
+test "a row for last year adds no bulletin to that year, and no district to this one"
+    with scenarios {
+  with_tool(() => {
+    expect write_from("""
+      year,bulletin,district,week,cases,published,for_year
+      2025,1,Ashford,,,,
+      2026,1,Ashford,52,3,2026-01-09,2025
+      """)
+      == prints("2 bulletins written")
+    expect run_command("totals new") == prints("""
+      bulletin,published,district,status,total
+      2025-W01,2025-01-09,Ashford,no_report,
+      2026-W01,2026-01-09,Ashford,last_year,3
+      """)
+  })
+}
+
+test "a row for last year that can't be printed is refused, and nothing is written" with scenarios {
+  with_tool(() => {
+    unlisted = "the counts don't list it in that year's bulletins"
+    for (row, message) in [
+      ("2026,3,Ashford,1,1,,2024", "a bulletin of 2026 can't report on 2024"),
+      ("2026,3,Ashford,1,1,,2027", "a bulletin of 2026 can't report on 2027"),
+      ("2026,3,Ashford,1,1,,0", "a bulletin of 2026 can't report on 0"),
+      ("2026,3,Ashford,1,1,,x", "for_year: must be a whole number, on line 10"),
+      ("2026,2,Ashford,52,,,2025", "2026-W02: Ashford, for 2025: a revision has no cases"),
+      ("2026,3,Ashford,53,1,,2025", "2026-W03: Ashford, for 2025: it can't report on week 53"),
+      ("2026,3,Ashford,0,1,,2025", "2026-W03: Ashford, for 2025: it can't report on week 0"),
+      ("2026,3,Ashford,52,-12,,2025", "2026-W03: Ashford, for 2025: week 52 would have -1 cases"),
+      ("2026,3,Ashford,50,-1,,2025", "2026-W03: Ashford, for 2025: week 50 would have -1 cases"),
+      ("2026,3,Ashford,,-41,,2025", "2026-W03: Ashford, for 2025: its total would be -1"),
+      ("2026,3,Carrow,52,1,,2025", "2026-W03: Carrow, for 2025: {unlisted}"),
+      ("2027,1,Brook End,1,1,,2026", "2027-W01: Brook End, for 2026: {unlisted}"),
+      ("2028,1,Ashford,1,1,,2027", "2028-W01: Ashford, for 2027: {unlisted}"),
+    ] {
+      expect write_from("{across_years}\n{row}") == refuses(1, message)
+      expect files_in("new").is_empty()
+    }
+  })
+}
+
+test "for_year is the only column that may be left out" with scenarios {
+  with_tool(() => {
+    column = each("week", "cases", "published")
+    refusal = write_from(across_years.replace(column, "other"))
+    expect refusal.exit_code == 1 and refusal.stderr.contains(column)
+  })
+}
+
 type Slot = Int where 0 <= it <= 3
 type Naming = as_written | sorts_first | sorts_last | hidden | not_txt
 type Contents = as_written | retyped | other_disease | postponed | damaged | old_reader_refuses

@@ -19,7 +19,10 @@ def read_totals(text):
 
 def write_bulletins(disease, reports):
     reports = [
-        bulletins.Report(each.year, each.bulletin, each.district, each.week, each.cases, each.published)
+        bulletins.Report(
+            each.year, each.bulletin, each.district, each.week, each.cases, each.published,
+            each.for_year,
+        )
         for each in reports
     ]
     try:

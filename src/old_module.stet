@@ -12,6 +12,7 @@ pub data Report {
   week: Int?,
   cases: Int?,
   published: PythonDate?,
+  for_year: Int? = none,  // The year before, if the cases revise last year.
 }
 
 pub Report is csv.Csv

@@ -115,6 +115,18 @@ class Bulletins(unittest.TestCase):
         self.assertEqual(read_totals(NEW_YEAR), {"Ashford": 5})
         self.assertEqual(read_tables(THIRD_WEEK)[1], {})
 
+    def test_last_years_table_is_printed(self):
+        bulletins = write_bulletins("Measles", [
+            Report(2026, 52, "Ashford", 52, 37), Report(2026, 53, "Ashford", 53, 9),
+            Report(2026, 52, "Brook End", 52, 10), Report(2026, 52, "Carrow", 52, 1),
+            Report(2027, 1, "Brook End", 53, 4, for_year=2026),
+            Report(2027, 1, "Ashford", 53, 2, for_year=2026),
+            Report(2027, 1, "Ashford", 52, 1, for_year=2026),
+            Report(2027, 1, "Ashford", 1, 5), Report(2027, 2, "Ashford", 2, 0),
+        ])
+        self.assertEqual(bulletins[53][1], NEW_YEAR)
+        self.assertNotIn("Revised", bulletins[54][1])
+
     def test_a_damaged_table_for_last_year_is_refused(self):
         for original, replacement in [
             ("for 2026", "for 2025"),
