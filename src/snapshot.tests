@@ -70,6 +70,57 @@ test "a snapshot is what each district had said by then" (drawn: List<Statement>
   }
 }
 
+// Weeks 1 to 3 here stand for the last three of 2026, and 4 to 6 for the first three of 2027.
+fn across_new_year(week: Int) -> (Int, Int) {
+  if week <= 3 { (2026, week + 50) } else { (2027, week - 3) }
+}
+
+test "a snapshot is what each district had said by then, across the new year" (
+  drawn: List<Statement>,
+  now: SmallWeek,
+) {
+  statements = in_order(drawn)
+
+  // Both districts are listed in 2026, and its bulletins run to the end. Every undated correction
+  // is for that year.
+  var reports = District.all.map(district => {
+    Report {
+      year: 2026,
+      bulletin: 53,
+      district: district.name,
+      week: none,
+      cases: none,
+      published: none,
+    }
+  })
+
+  for report in reports_for(statements) {
+    (year, bulletin) = across_new_year(report.bulletin)
+    named = report.week.map(week => across_new_year(week))
+    reports.push(Report { ..report, year, bulletin, week: named?.1, for_year: named?.0 else 2026 })
+  }
+
+  var archive = Archive.new(thursday_after(now + 50))
+  for document in OldModule.write_bulletins("Measles", reports) { archive.add(document.text) }
+
+  known = statements.filter(said => said.bulletin <= now)
+  found = accounts(archive)
+  for district in District.all {
+    own = found.filter(account => account.district == district.name)
+    for index in 1..=6 {
+      (year, number) = across_new_year(index)
+      ledger = own.first_where(account => account.year == year)?.ledger
+      expect (ledger?.figures.get(number - 1)?.cases()) == last_said(known, district, index)
+    }
+
+    undated = known.filter(said => said.district == district and said.week is none)
+    for account in own {
+      expect account.ledger.unassigned
+        == if account.year == 2026 { undated.sum(said => said.cases) } else { 0 }
+    }
+  }
+}
+
 test "losing a bulletin never puts a wrong count on a later week" (
   drawn: List<Statement>,
   lost: SmallWeek,

@@ -7,7 +7,17 @@ import ./week { Week }
 type Few = Int where 0 <= it <= 5
 type Code = late(Few, Few) | revised(Few, Few) | undated(Few) | still_missing(Few)
 type Listing = unlisted | silent | total(Few, Code?)
-type Issue { is_lost: Bool, is_postponed: Bool, north: Listing, south: Listing }
+type Revision { total: Few, code: Code? }
+
+type Issue {
+  is_lost: Bool,
+  is_postponed: Bool,
+  north: Listing,
+  south: Listing,
+  north_last_year: Revision?,
+  south_last_year: Revision?,
+}
+
 type Issues = List<Issue> where it.size <= 12
 
 // The first six issues are for 2026, and the rest are for 2027.
@@ -46,6 +56,19 @@ fn text_of(index: Int, issue: Issue) -> Text {
     }
   }
 
+  // These name weeks 1 to 7, the last of which never has a bulletin.
+  var revised = ""
+  for (district, drawn) in [("north", issue.north_last_year), ("south", issue.south_last_year)] {
+    revision = drawn else continue
+    if code_text(revision.code, 7) is some(text) {
+      revised.add("{district}  {revision.total}  old{district}\n")
+      footnotes.add("old{district}  {text}\n")
+    } else {
+      revised.add("{district}  {revision.total}\n")
+    }
+  }
+
+  if not revised.is_empty() { rows.add("Revised totals for {week.year - 1}\n{revised}") }
   printed("{week}", "{date_at(index, issue.is_postponed)}", rows, footnotes)
 }
 
@@ -67,13 +90,18 @@ fn number_in(cell: Str) -> Int { cell.to_int() else panic("expected a number") }
 
 test "the printed counts add up to the last total, and agree with the changes" (issues: Issues) {
   archive = archive_of(issues)
-  year = each(2026, 2027)
+  year = each(2025, 2026, 2027)
   district = each("north", "south")
   var last_total: Int? = none
   for index, issue in issues {
     listing = if district == "north" { issue.north } else { issue.south }
     if not issue.is_lost and week_at(index).year == year and listing is :total(total, _) {
       last_total = total
+    }
+
+    revision = if district == "north" { issue.north_last_year } else { issue.south_last_year }
+    if not issue.is_lost and week_at(index).year == year + 1 and revision is some(revised) {
+      last_total = revised.total
     }
   }
 
@@ -90,6 +118,24 @@ test "the printed counts add up to the last total, and agree with the changes" (
     expect own.sum(change => number_in(change[6])) == (row[4].to_int() else 0)
     if row[2] != "" { expect own.is_empty() == (row[3] != "reported") }
   }
+}
+
+test "a revision changes only the year before its bulletin's, and is never new" (issues: Issues) {
+  year = each(2026, 2027)
+  var unrevised = copy issues[..]
+  for index, edit issue in unrevised {
+    if week_at(index).year == year {
+      issue.north_last_year = none
+      issue.south_last_year = none
+    }
+  }
+
+  (archive, plain) = (archive_of(issues), archive_of(unrevised))
+  expect rows_of(weekly_counts(archive)).filter(row => row[0] != "{year - 1}")
+    == rows_of(weekly_counts(plain)).filter(row => row[0] != "{year - 1}")
+  expect rows_of(changes(archive)).filter(row => row[0] != "{year - 1}")
+    == rows_of(changes(plain)).filter(row => row[0] != "{year - 1}")
+  expect rows_of(changes(archive)).all(row => row[4] != "new" or row[2].starts_with(row[0]))
 }
 
 test "the delays are those of the listed changes, going by their dates" (issues: Issues) {
@@ -135,7 +181,14 @@ test "each table is what it would be if no later bulletin existed" (issues: Issu
   expect totals(cut_off) == totals(complete)
 }
 
-type Sparse { years_on: Few, weeks_from_end: u8, is_north_listed: Bool, south: Few? }
+type Sparse {
+  years_on: Few,
+  weeks_from_end: u8,
+  is_north_listed: Bool,
+  south: Few?,
+  south_last_year: Few?,
+}
+
 type SparseIssues = List<Sparse> where it.size <= 8
 type FirstYear = Int where 1 <= it <= 9990
 
@@ -168,6 +221,11 @@ test "every year but the latest has one row for each of its weeks, for each of i
     if issue.south is some(total) {
       rows.add("south  {total}\n")
       listed.add((year, "south"))
+    }
+
+    if issue.south_last_year is some(total) {
+      rows.add("Revised totals for {(year - 1).zero_pad(4)}\nsouth  {total}\n")
+      listed.add((year - 1, "south"))
     }
 
     archive.add(printed("{week}", "9999-01-01", rows))

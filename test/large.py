@@ -15,7 +15,8 @@ import time
 
 years, districts = map(int, sys.argv[1:] or [6, 200])
 rng = random.Random(1)
-Report = collections.namedtuple("Report", "year bulletin district week cases published")
+THREE_DAYS = datetime.timedelta(3)
+Report = collections.namedtuple("Report", "year bulletin district week cases published for_year")
 
 
 def run(*arguments):
@@ -27,6 +28,7 @@ def run(*arguments):
 
 def made_up_reports(year, district):
     last_week = datetime.date(year, 12, 28).isocalendar().week
+    first_sunday = datetime.date.fromisocalendar(year, 1, 7)
     for week in range(1, last_week + 1):
         first = week + rng.choice([0] * 8 + [1, 2, 5, 99])
         sent = [(first, week, rng.choice([0, 3, 40, 9_000_000]))]
@@ -35,9 +37,11 @@ def made_up_reports(year, district):
         if rng.random() < 0.02:
             sent.append((week, None, rng.randint(1, 9)))
         for bulletin, about, cases in sent:
-            if bulletin <= last_week:
-                published = datetime.date.fromisocalendar(year, bulletin, 7) + datetime.timedelta(3)
-                yield Report(year, bulletin, district, about, cases, published)
+            # What comes after the year's last bulletin revises it from the next year's.
+            sunday = first_sunday + datetime.timedelta(weeks=bulletin - 1)
+            in_year, number, _ = sunday.isocalendar()
+            if in_year <= year + 1:
+                yield Report(in_year, number, district, about, cases, sunday + THREE_DAYS, year)
 
 
 reports = [
@@ -55,9 +59,9 @@ for as_of in [datetime.date(2015 + years // 2, 6, 15), datetime.date.max]:
     for report in reports:
         if report.published <= as_of:
             if report.week is None:
-                undated[report.year, report.district] += report.cases
+                undated[report.for_year, report.district] += report.cases
             else:
-                weekly[report.year, report.district, report.week] += report.cases
+                weekly[report.for_year, report.district, report.week] += report.cases
 
     found, unassigned, sums = {}, collections.Counter(), collections.Counter()
     for row in run("snapshot", "archive", "--as-of", str(as_of)):
@@ -73,15 +77,19 @@ for as_of in [datetime.date(2015 + years // 2, 6, 15), datetime.date.max]:
     assert found == dict(weekly) and unassigned == undated
 
     printed = {
-        (int(row["bulletin"][:4]), row["district"]): int(row["total"])
+        (int(row["bulletin"][:4]) - (row["status"] == "last_year"), row["district"]): int(row["total"])
         for row in run("totals", "archive", "--as-of", str(as_of))
-        if row["status"] == "reported"
+        if row["status"] != "no_report"
     }
     assert printed == dict(sums)
 
 by_delay = collections.Counter()
 for report in reports:
-    by_delay["unknown" if report.week is None else str(report.bulletin - report.week)] += report.cases
+    if report.week is None:
+        by_delay["unknown"] += report.cases
+    else:
+        week_end = datetime.date.fromisocalendar(report.for_year, report.week, 7)
+        by_delay[str((report.published - week_end).days // 7)] += report.cases
 delays = {row["weeks_late"]: int(row["net"]) for row in run("delays", "archive")}
 assert collections.Counter(delays) == by_delay
 assert sum(int(row["cases"]) for row in run("changes", "archive")) == by_delay.total()
