@@ -50,10 +50,23 @@ pub fn accounts(archive: Archive) -> List<Account> {
 
   // Even the year before the first bulletin's may have been revised, unless that's the year 0.
   for year in max(archive.bulletins[0].week.year - 1, 0)..latest.year + 1 {
+    invariant has_no_repeats(all) and every account in all { account.year < year }
+    invariant every bulletin in archive.bulletins {
+      bulletin.week.year >= year
+        or every district, _ in bulletin.rows { has_account(all, bulletin.week.year, district) }
+    }
+
+    invariant every bulletin in archive.bulletins {
+      bulletin.week.year - 1 >= year or every district, _ in bulletin.last_year_rows {
+        has_account(all, bulletin.week.year - 1, district)
+      }
+    }
+
     bulletins = by_year.get(year) else []
     next_year = by_year.get(year + 1) else []
     proof year_is_in_week_order(archive.bulletins, year)
     prove identical(bulletins, archive.bulletins.filter(bulletin => bulletin.week.year == year))
+    prove identical(next_year, archive.bulletins.filter(bulletin => bulletin.week.year == year + 1))
     prove ledger.in_week_order(bulletins)
     last_week = if year < latest.year { week.weeks_in(year) } else { latest.number }
     all.append(accounts_for_year(year, bulletins, next_year, last_week))
@@ -143,6 +156,17 @@ fn districts(bulletins: [Bulletin], next_year: [Bulletin]) -> List<Text> {
     names.extend(bulletin.rows.keys())
   }
 
-  for bulletin in next_year { names.extend(bulletin.last_year_rows.keys()) }
+  for at, bulletin in next_year {
+    invariant every done in bulletins {
+      every district, _ in done.rows { names.has(district) }
+    }
+
+    invariant every done in next_year[..at] {
+      every district, _ in done.last_year_rows { names.has(district) }
+    }
+
+    names.extend(bulletin.last_year_rows.keys())
+  }
+
   names.keys().sorted()
 }
