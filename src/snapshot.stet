@@ -41,6 +41,15 @@ pub fn accounts(archive: Archive) -> List<Account> {
     }
   }
 
+  // A revision of last year doesn't list its district this year, nor the other way round.
+  claim every account in result {
+    is_listed(
+      account.district,
+      archive.bulletins.filter(bulletin => bulletin.week.year == account.year),
+      archive.bulletins.filter(bulletin => bulletin.week.year == account.year + 1),
+    )
+  }
+
   // A district that was in twice would have its cases counted twice.
   claim has_no_repeats(result)
 
@@ -94,6 +103,11 @@ spec fn ends_when_it_should(account: Account, bulletins: [Bulletin]) -> Bool {
   }
 }
 
+spec fn is_listed(district: Str, bulletins: [Bulletin], next_year: [Bulletin]) -> Bool {
+  (any bulletin in bulletins { bulletin.rows.has(district) })
+    or any bulletin in next_year { bulletin.last_year_rows.has(district) }
+}
+
 spec fn has_no_repeats(all: [Account]) -> Bool {
   every later, second in all {
     every first in all[..later] {
@@ -129,6 +143,7 @@ fn accounts_for_year(
     every district, _ in bulletin.last_year_rows { has_account(result, year, district) }
   }
 
+  claim every account in result { is_listed(account.district, bulletins, next_year) }
   claim has_no_repeats(result)
 
   districts(bulletins, next_year).map(district => {
@@ -145,10 +160,12 @@ fn districts(bulletins: [Bulletin], next_year: [Bulletin]) -> List<Text> {
     every district, _ in bulletin.last_year_rows { result.has(district) }
   }
 
+  claim every name in result { is_listed(name, bulletins, next_year) }
   claim every later, name in result { not result[..later].has(name) }
 
   var names = Set<Text>()
   for at, bulletin in bulletins {
+    invariant every name in names { is_listed(name, bulletins, next_year) }
     invariant every done in bulletins[..at] {
       every district, _ in done.rows { names.has(district) }
     }
@@ -157,6 +174,7 @@ fn districts(bulletins: [Bulletin], next_year: [Bulletin]) -> List<Text> {
   }
 
   for at, bulletin in next_year {
+    invariant every name in names { is_listed(name, bulletins, next_year) }
     invariant every done in bulletins {
       every district, _ in done.rows { names.has(district) }
     }
