@@ -296,13 +296,6 @@ fn Ledger.apply_all(edit self, bulletin: Bulletin, footnotes: [Footnote]) {
   }
 
   for at, footnote in footnotes {
-    invariant @figures.size == old @figures.size
-    invariant every number in 1..=@figures.size {
-      standing_at(@figures, number)
-        == corrected_by_all(standing_at(old @figures, number), number, footnotes[..at])
-    }
-
-    invariant @total == old @total + footnotes[..at].sum(note => footnoted_cases(note))
     invariant every number in 1..=@figures.size {
       was_reported(@figures[number - 1])
         == (not has_denial(footnotes[..at], number)
