@@ -33,10 +33,19 @@ Four commands read a folder of one disease's bulletins (its .txt files) and prin
 `--as-of DATE` they use only those published on or before that day. The exit code is 1 for input
 that's damaged or contradictory, and 2 for a wrong option or a file that can't be read or written.
 
-**`snapshot`** lists weekly counts. A district's `cases` for a year add up to its last printed
-total. The latest year in use ends at its latest bulletin, and each earlier one runs to its last ISO
-week, 52 or 53. But a year with no bulletin at all lists no district, so it has no rows, and nothing
-flags the gap.
+A bulletin may revise last year in a second table, between its rows and its footnotes:
+
+    Revised totals for 2026
+    Ashford      49  a,b
+    Brook End    14  c
+
+Each row restates a district's whole total for last year, and its footnotes name that year's weeks.
+Any change that they don't explain is unassigned. A revision counts from its bulletin's date.
+
+**`snapshot`** lists weekly counts. A district's `cases` for a year add up to the latest total
+printed for that year, in either table. The latest year in use ends at its latest bulletin, and each
+earlier one runs to its last ISO week, 52 or 53. But a year with no bulletin and no revision lists
+no district, so it has no rows, and nothing flags the gap.
 
 | Status | Meaning |
 |-|-|
@@ -46,12 +55,13 @@ flags the gap.
 | `unseparated` | The district reported, but this week's share of the change in its total can't be told. |
 | `unassigned` | Not a week: the part of the total that can't be put in any. |
 
-**`totals`** lists every printed total, which was the old reader's job.
+**`totals`** lists every printed total, which was the old reader's job. A bulletin's revised totals
+come after its own, with the status `last_year`.
 
 **`changes`** lists each change in a total, with its bulletin and its week. The kinds `new`, `late`
 and `revised` go to that week. The rest are unassigned: `undated` footnotes, `unplaceable` ones that
 don't fit their week, `unexplained` rises or falls, and `retracted` counts, whose week a later
-footnote said had no report.
+footnote said had no report. A revision of last year is listed under that year.
 
 **`delays`** shows how late the cases appeared, as in `tmp/main delays tmp/measles`:
 
@@ -72,7 +82,9 @@ whose corrections are still to come.
 **`write`** has Python print bulletins from made-up counts. Each row is what a district sent for one
 `bulletin`. The first `cases` for a `week` are its count, and later ones are added to it. Leave
 `week` empty for an undated correction, or `cases` empty just to list a district. `published`
-defaults to the Thursday after the bulletin's week.
+defaults to the Thursday after the bulletin's week. The column `for_year` is optional. If it's the
+year before `year`, the row revises that year, and `week` is one of its weeks. Such a row needs
+`cases`, and a district that the counts list in last year's own bulletins.
 
 It goes ahead only if the folder, with the new bulletins in it, could be read without `--as-of`.
 Otherwise it writes nothing, and fails as reading that folder would, so the file that it names may
@@ -87,11 +99,12 @@ this run made.
   So totals of 3, `..`, 13 and 20, the last with `L W02 4`, give week 4 a count of 3, though the 13
   may already have held those 4 cases.
 - A new spelling is a new district, whose first total is unassigned, so the year's cases so far are
-  under both names. A district has rows only in a year whose bulletins list it.
+  under both names. A district has rows only in a year whose bulletins list it, or for which the
+  next year's revise its total.
 - The tables are for programs, so names go out unaltered. A spreadsheet would run a district named
   `=A1` as a formula.
-- A bulletin can't revise last year, so a year's last weeks get few corrections. A January bulletin
-  with `R W52 +1` is refused, which stops every table from its date on.
+- A bulletin can revise last year only in its second table, and no earlier year at all. One with
+  `R W52 +1` on January's own row is refused, which stops every table from its date on.
 - A reissued bulletin is refused too, as is any second bulletin for a week.
 
 ## What's proved
@@ -99,14 +112,18 @@ Every table is made from an archive of bulletins. Of that archive:
 - It's of the folder and the date that the command was given. Every .txt file there that isn't
   hidden is in it, unless it's dated later, or else the command fails. Nothing else is in it.
 - A bulletin dated after the snapshot has no effect on it, even if the rest of its text is damaged.
-- No bulletin enters it unless the old reader gave the same districts and totals for the same text.
+- No bulletin enters it unless the old reader gave the same districts and totals for the same text,
+  in each of its tables.
 - Its bulletins are about one disease, one to a week, in the order of both their weeks and their
   dates. A well-formed one is refused only if it would break that, or if the old reader refuses it
   or disagrees.
 
 Of the numbers that `snapshot`, `changes` and `delays` are printed from:
-- Every listed district gets one set of weekly counts for a year, which with its unassigned
-  corrections add up exactly to its last printed total.
+- A district gets one set of weekly counts for each year that lists it, in that year's bulletins or
+  the next year's revised totals, and for no other. With its unassigned corrections, they add up
+  exactly to the latest total printed for that year, in either table.
+- A revised total changes no count in its bulletin's own year, and is never counted as new. It
+  changes one of last year's weeks only through a footnote that names it.
 - That set has each week of the year once, except that the latest year ends at its latest bulletin.
   Which years have 53 weeks is only tested, for every year from 0 to 9999.
 - A week is `reported` or `unseparated` exactly when a bulletin shows a report for it, and no later
@@ -130,18 +147,20 @@ turns with another `write` is only tested. Other programs can still change the f
 
 **Where the proofs stop.** They start from what the parser makes of a bulletin, its date included,
 and end before the CSV is written. Of the parser, it's proved only that a correction names an
-earlier week, that a row names no week twice, and that a bulletin has the date by which it was let
-in. The proofs don't rule out a panic: indexes and arithmetic that the compiler can't show to be
-safe are checked at run time, as are Python's answers.
+earlier week, or under a revised total one that last year had, that a row names no week twice, and
+that a bulletin has the date by which it was let in. The proofs don't rule out a panic: indexes and
+arithmetic that the compiler can't show to be safe are checked at run time, as are Python's answers.
 
 **Only tested** are reading a bulletin's text and the command line, the bulletin and date that each
 change is listed under, the delays, printing the tables, and all of the Python. The main
 generated tests are these:
-- Python prints bulletins from generated reports, and the snapshots have to give those back.
+- Python prints bulletins from generated reports, and the snapshots have to give those back, across
+  the new year too.
 - Years with known counts are printed with unexplained silences and missing bulletins, and every
   count that's given has to be the true one.
 - Bulletins are drawn at random, and the printed tables have to add up, agree with each other, and
-  show nothing of a later bulletin.
+  show nothing of a later bulletin. Taking out a year's revised totals may change only the year
+  before.
 - Folders are drawn at random, and `write` has to go ahead exactly when copying its bulletins in by
   hand leaves a folder that can be read.
 

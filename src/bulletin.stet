@@ -76,6 +76,7 @@ pub fn Bulletin.row(self, district: Str) -> Row? {
   try @rows.get(district)
 }
 
+// A district that's left out of the revised totals has none, which says nothing about it.
 pub fn Bulletin.last_year_row(self, district: Str) -> Row? {
   claim result == if @last_year_rows.has(district) { @last_year_rows[district] } else { none }
 
