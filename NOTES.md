@@ -1,12 +1,15 @@
 # Notes
 
 ## Open questions
-None.
+- Should a corrected copy replace the first issue in a table that's `--as-of` a day before the copy
+  came out? Its ticket doesn't say. That would break rule 1, so it doesn't.
 
 ## Rules that must always hold
-1. My snapshot never uses a bulletin that was published after its date.
+1. My snapshot never uses a bulletin that was published after its date, nor a corrected copy
+   that was reissued after it.
 2. A district's weekly counts and unassigned corrections for a year add up exactly to the latest
-   total printed for that year by my snapshot's date, in either table.
+   total printed for that year by my snapshot's date, in either table. A copy's totals stand in its
+   week's place, however late it came out.
 3. A district that failed to report never looks as if it reported zero, nor the other way round.
 4. A late correction goes to the week that its footnote names, and never counts as new cases.
 5. If the bulletins don't say which week some cases belong to, I'm told so, and get no guess. No
@@ -17,6 +20,8 @@ None.
 8. When `write` succeeds, its folder can be read. When it refuses, no file has been added or
    changed.
 9. A revision of last year never changes this year's counts, and never counts as new cases.
+10. No table mixes two issues of one week's bulletin.
+11. The names of my files never decide which issue is used.
 
 ## Other rules
 - After weeks with no total, a rise is the new week's only if each of those weeks has an L or an N
@@ -41,13 +46,18 @@ None.
   comes twice or has no rows. So too if a row under it has `..`, repeats a district or names a week
   that last year didn't have. A mark that's in both tables has to fit both.
 - A line with two spaces in it is a row and never that heading, since a district may have any name.
-- A .txt file whose date can't be read stops every snapshot, since it might belong in any of them.
-  Hidden files and subfolders' files are ignored.
+- A .txt file whose `Published:` date can't be read stops every snapshot, since it might belong in
+  any of them. Hidden files and subfolders' files are ignored.
+- A copy whose `Reissued:` isn't a date later than its `Published:` stops every snapshot from its
+  `Published:` date on. Any other fault in a copy, or a clash with another issue, stops only those
+  from the day that it was reissued.
+- Until a copy's `Reissued:` date, its week's bulletin is missing if no earlier issue is there.
+- Two issues of a week that clash are refused even if a later copy replaces both.
 - The .txt may be in capitals. A subfolder whose name ends that way is an error.
 - A date by which nothing had been published is an error, and not an empty table.
 - `write` prints a bulletin for every week from a year's first to its last in the counts. It never
   replaces one, and writes nothing if one that's there is different. That's reported before any
-  other fault in the folder.
+  other fault in the folder. A copy under the name that `write` would use counts as different.
 - `write` prints a row whose `for_year` is the year before as L, R or U in last year's table, and
   never prints N there. The total carries on from the counts, and not from other files in the
   folder. The row doesn't list its district this year, or add a bulletin to last year.
