@@ -31,6 +31,11 @@ Between its rows and "Footnotes", a bulletin may restate some districts' whole t
     Ashford        49  a,c
 
 None of these is "..". A footnote names a week of its row's year, so one may serve in both tables.
+
+A corrected copy is a whole bulletin, with one more line that gives the day that it came out:
+
+    Published: 2026-01-29
+    Reissued: 2026-02-10
 """
 
 import datetime
@@ -164,7 +169,8 @@ def read_tables(text):
     if lines[:1] != [TITLE] or "Footnotes" not in lines:
         raise ValueError("this isn't a bulletin")
 
-    body = lines[5 : lines.index("Footnotes")]
+    is_copy = len(lines) > 4 and lines[4].startswith("Reissued:")
+    body = lines[6 if is_copy else 5 : lines.index("Footnotes")]
     year = re.match(r"Week: ([0-9]{4})-", lines[2]) if body else None
     heading = year and HEADING.format(int(year[1]) - 1)
     if heading not in body:

@@ -139,6 +139,16 @@ class Bulletins(unittest.TestCase):
             with self.subTest(replacement), self.assertRaises(ValueError):
                 read_tables(NEW_YEAR.replace(original, replacement))
 
+    def test_a_corrected_copy_is_read_like_a_first_issue(self):
+        for text in [THIRD_WEEK, NEW_YEAR]:
+            copy = text.replace("\n\nDistrict", "\nReissued: 2027-02-02\n\nDistrict")
+            self.assertNotEqual(copy, text)
+            self.assertEqual(read_tables(copy), read_tables(text))
+
+    def test_a_district_may_be_named_like_a_copys_date(self):
+        name = "Reissued: 2026-01-27"
+        self.assertEqual(read_totals(write((1, name, 1, 3))[0][1]), {name: 3})
+
 
 if __name__ == "__main__":
     unittest.main()
