@@ -1,4 +1,4 @@
-// The bulletins that had been published by some date. Every table is worked out from an Archive
+// The bulletins that had come out by some date. Every table is worked out from an Archive
 // alone, so this is the one place where a later bulletin has to be kept out.
 import time { Date }
 import ./bulletin { Bulletin }
@@ -7,7 +7,7 @@ import ./old_module { OldModule, Totals }
 // With no date, it takes every bulletin.
 pub type Archive { pub readonly as_of: Date?, pub readonly bulletins: List<Bulletin> }
   claim if @as_of is some(date) {
-    every held in @bulletins { held.published <= date }
+    every held in @bulletins { held.published <= date and (held.reissued else date) <= date }
   }
 
   // They're about one disease, in the order of both their weeks and their dates, one to a week.
@@ -44,25 +44,21 @@ pub spec fn is_read_from(held: Bulletin, contents: [u8]) -> Bool {
 
 // Whether a file's bulletin is in the archive, or else is dated too late for it.
 pub spec fn Archive.has_taken(self, contents: [u8]) -> Bool {
-  (@as_of is some(date) and bulletin.publication_date(contents) is some(day) and day > date)
+  (@as_of is some(date) and bulletin.issue_date(contents) is some(day) and day > date)
     or any held in @bulletins { is_read_from(held, contents) }
 }
 
-// Adds a bulletin, unless it was published too late.
+// Adds a bulletin, unless it came out too late.
 pub fn Archive.add(edit self, contents: [u8]) {
   claim @as_of == old @as_of
 
   // A later bulletin has no effect at all, even if it's damaged.
-  claim if @as_of is some(date)
-      and bulletin.publication_date(contents) is some(day)
-      and day > date {
+  claim if @as_of is some(date) and bulletin.issue_date(contents) is some(day) and day > date {
     succeeds and identical(self, old self)
   }
 
   // No other is passed over.
-  claim if succeeds
-      and bulletin.publication_date(contents) is some(day)
-      and day <= (@as_of else day) {
+  claim if succeeds and bulletin.issue_date(contents) is some(day) and day <= (@as_of else day) {
     @bulletins.size == old @bulletins.size + 1
   }
 
@@ -91,9 +87,7 @@ pub fn Archive.add(edit self, contents: [u8]) {
     }
   }
 
-  if @as_of is some(date) and bulletin.publication_date(contents) is some(day) and day > date {
-    return
-  }
+  if @as_of is some(date) and bulletin.issue_date(contents) is some(day) and day > date { return }
 
   parsed = bulletin.parse(contents)
   check_totals(parsed, contents)

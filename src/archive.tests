@@ -1,5 +1,5 @@
 import ./old_module { Report }
-import ./samples { printed }
+import ./samples { printed, reissued }
 
 const first = printed("2026-W01", "2026-01-08", "Ashford  3\nBrook End  ..")
 const second = printed("2026-W02", "2026-01-15", "Ashford  5")
@@ -21,6 +21,19 @@ test "a bulletin is used from the day that it's published" {
 
 test "a later bulletin has no effect, even if it's damaged or repeated" {
   expect weeks_in("2026-01-14", [first, second.replace("END", ""), second, second]) == "2026-W01"
+  expect OldModule.read_totals.calls.size == 1
+}
+
+test "a copy is used from the day that it's reissued, in its week's place" {
+  corrected = reissued("2026-01-27", first)
+  expect weeks_in("2026-01-26", [corrected, second]) == "2026-W02"
+  expect weeks_in("2026-01-27", [second, corrected]) == "2026-W01 2026-W02"
+}
+
+test "a later copy has no effect, even if it's damaged or repeated" {
+  corrected = reissued("2026-01-27", first)
+  expect weeks_in("2026-01-26", [corrected.replace("END", ""), first, corrected, corrected])
+    == "2026-W01"
   expect OldModule.read_totals.calls.size == 1
 }
 

@@ -23,19 +23,24 @@ pub fn Footnote.week(self) -> WeekNumber? {
 pub data Row { total: Count, footnotes: List<Footnote> = [] }
 
 // A district that's listed as having sent nothing has none for its row. `last_year_rows` is the
-// table of revised totals, and is empty if there isn't one.
+// table of revised totals, and is empty if there isn't one. Only a corrected copy has `reissued`.
 pub type Bulletin {
   pub readonly disease: Text,
   pub readonly week: Week,
   pub readonly published: Date,
+  pub readonly reissued: Date?,
   pub readonly rows: Map<Text, Row?>,
   pub readonly last_year_rows: Map<Text, Row>,
 } where week.sunday < published
+  claim if @reissued is some(day) { day > @published }
   claim every _, row in @rows { row_looks_back(row, @week.number) }
   claim every _, row in @rows { names_weeks_once(row) }
   claim every _, row in @last_year_rows {
     @week.year > 0 and stays_within(row, weeks_in(@week.year - 1)) and names_weeks_once(row)
   }
+
+// The day that this issue came out. A copy's `published` is that of the first issue.
+pub fn Bulletin.issued(self) -> Date { @reissued else @published }
 
 // Only an earlier week can be corrected, though the bulletin's own can be said to be missing.
 spec fn looks_back(footnote: Footnote, current: Int) -> Bool {
@@ -89,15 +94,18 @@ Malformed is Shown {
   fn text(self) -> Text { "line {@line}: {@problem}" }
 }
 
-// Reads only the date, so it works on a bulletin that's damaged elsewhere.
-pub fn publication_date(contents: [u8]) -> Date? {
+// The day that an issue came out. This reads only the dates, so it works on a bulletin that's
+// damaged elsewhere. If a copy's own date is wrong, it still can't have come before the first
+// issue.
+pub fn issue_date(contents: [u8]) -> Date? {
   text = contents.utf8_lossy()
-  line = try Lines.of(text).all.get(3)
-  Date.parse(try line.text.strip_prefix("Published: "))
+  lines = Lines.of(text)
+  published = try lines.published()
+  if lines.reissued() is some(day) and day > published { day } else { published }
 }
 
 pub fn parse(contents: [u8]) -> Bulletin {
-  claim if succeeds { publication_date(contents) == result.published }
+  claim if succeeds { issue_date(contents) == result.issued() }
 
   text = contents.utf8_lossy()
   lines = Lines.of(text)
@@ -112,15 +120,22 @@ pub fn parse(contents: [u8]) -> Bulletin {
   disease = lines.at(1).after("Disease: ")
   covered = Week.parse(lines.at(2).after("Week: "))
     else fail lines.at(2).malformed("expected a week such as 2026-W07")
-  published = publication_date(contents)
+  published = lines.published()
     else fail lines.at(3).malformed("expected Published: and a date such as 2026-02-19")
   if published <= covered.sunday { fail lines.at(3).malformed("its week hadn't ended by then") }
-  if lines.at(4).columns() != ["District", "Total", "Notes"] {
-    fail lines.at(4).malformed("expected the columns District, Total and Notes")
+  reissued = lines.reissued()
+  is_copy = reissued is not none or lines.at(4).text.starts_with("Reissued:")
+  if is_copy and (reissued else published) <= published {
+    fail lines.at(4).malformed("expected Reissued: and a date later than {published}")
   }
 
-  (rows, last_year_rows) = parse_body(lines, covered)
-  Bulletin { disease, week: covered, published, rows, last_year_rows }
+  columns_at = if is_copy { 5 } else { 4 }
+  if lines.at(columns_at).columns() != ["District", "Total", "Notes"] {
+    fail lines.at(columns_at).malformed("expected the columns District, Total and Notes")
+  }
+
+  (rows, last_year_rows) = parse_body(lines, columns_at + 1, covered)
+  Bulletin { disease, week: covered, published, reissued, rows, last_year_rows }
 }
 
 // A line that isn't blank, without the spaces around it.
@@ -139,6 +154,10 @@ fn Lines.of(text: Str) -> Lines {
 
 fn Lines.at(self, index: Int) -> Line { @all.get(index) else fail @cut_short() }
 
+fn Lines.published(self) -> Date? { (try @all.get(3)).date_after("Published: ") }
+
+fn Lines.reissued(self) -> Date? { (try @all.get(4)).date_after("Reissued: ") }
+
 fn Lines.cut_short(self) -> Malformed {
   Malformed { line: @all.last()?.number else 1, problem: "the bulletin doesn't finish with END" }
 }
@@ -148,6 +167,8 @@ fn Line.malformed(self, problem: Str) -> Malformed { Malformed { line: @number, 
 fn Line.after(self, label: Str) -> Text {
   @text.strip_prefix(label) else fail @malformed("expected {label.trim()}")
 }
+
+fn Line.date_after(self, label: Str) -> Date? { Date.parse(try @text.strip_prefix(label)) }
 
 fn Line.columns(self) -> List<Str> {
   @text.split_text("  ").map(cell => cell.trim_chars(" ")).filter(cell => not cell.is_empty())
@@ -185,7 +206,7 @@ fn Definition.check_week(self, table: Table) {
   }
 }
 
-fn parse_body(lines: Lines, covered: Week) -> (Map<Text, Row?>, Map<Text, Row>) {
+fn parse_body(lines: Lines, start: Size, covered: Week) -> (Map<Text, Row?>, Map<Text, Row>) {
   claim if succeeds {
     every _, row in result.0 {
       row_looks_back(row, covered.number) and names_weeks_once(row)
@@ -198,7 +219,7 @@ fn parse_body(lines: Lines, covered: Week) -> (Map<Text, Row?>, Map<Text, Row>) 
     }
   }
 
-  body = lines.all[5..]
+  body = lines.all[start..]
   if body.last()?.text != "END" { fail lines.cut_short() }
   end = body.size - 1
   divider = body[..end].find_where(line => line.text == "Footnotes")

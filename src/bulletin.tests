@@ -74,8 +74,8 @@ test "a damaged footnote is refused" {
 }
 
 test "the date comes whole from the heading, and from nowhere else" {
-  expect publication_date(sample.replace("01-22", each("01-220", "01-22 or 29", "01-2"))) is none
-  expect Date.of(2026, 1, 22) == publication_date(sample.replace("Carrow", "Published: 2026-01-19"))
+  expect issue_date(sample.replace("01-22", each("01-220", "01-22 or 29", "01-2"))) is none
+  expect Date.of(2026, 1, 22) == issue_date(sample.replace("Carrow", "Published: 2026-01-19"))
 }
 
 test "nothing on a row or a footnote is passed over" {
@@ -107,7 +107,7 @@ test "a bulletin that's cut off anywhere is refused" {
 test "bytes that aren't UTF-8 are refused, but don't hide the date" {
   damaged = sample.bytes.replace("Carrow", [0xff])
   expect parse(damaged) fails Malformed { line: 9, .. }
-  expect Date.of(2026, 1, 22) == publication_date(damaged)
+  expect Date.of(2026, 1, 22) == issue_date(damaged)
 }
 
 test "no changed byte causes a panic" (position: u16, byte: u8) {
@@ -199,4 +199,38 @@ test "no changed byte causes a panic when there are two tables" (position: u16, 
   var damaged = copy january.bytes
   damaged[Int(position) % january.size] = byte
   _ = parse(damaged) catch _ { return }
+}
+
+const corrected = january.replace("2027-01-21", "2027-01-21\nReissued: 2027-02-02")
+
+test "a corrected copy has a date of its own, and is otherwise read like a first issue" {
+  (first, second) = (parse(january), parse(corrected))
+  expect first.reissued is none and Date.of(2027, 1, 21) == first.issued()
+  expect second.reissued == Date.of(2027, 2, 2) and second.reissued == second.issued()
+  expect second == Bulletin { ..first, reissued: second.reissued }
+  expect issue_date(corrected.replace("END", "")) == second.reissued
+}
+
+test "a copy's date has to be later than the first issue's" {
+  day = each(" 2027-01-21", " 2027-01-20", " 2027-02-30", " 2027-02-020", " soon", "", "2027-02-02")
+  damaged = corrected.replace(" 2027-02-02", day)
+  expect problem_in(damaged) == "line 5: expected Reissued: and a date later than 2027-01-21"
+  expect issue_date(damaged) == Date.of(2027, 1, 21)
+  expect problem_in(corrected.replace("02-02", each("01-22", "12-31"))) == "accepted"
+}
+
+test "a copy's date comes once, straight after the first issue's" {
+  columns = "expected the columns District, Total and Notes"
+  expect problem_in(corrected.replace("Reissued", "Reisued")) == "line 5: {columns}"
+  expect problem_in(corrected.replace("02-02", "02-02\nReissued: 2027-02-03"))
+    == "line 6: {columns}"
+  expect in_january("Published", "Reissued: 2027-02-02\nPublished")
+    == "line 4: expected Published: and a date such as 2026-02-19"
+  expect in_january("Notes", "Notes\nReissued: 2027-02-02")
+    == "line 7: expected a district, a total and any marks, two spaces apart"
+  expect parse(january.replace("Ashford", "Reissued: 2027-02-02")).reissued is none
+}
+
+test "a copy that's cut off anywhere is refused" {
+  for size in 0..corrected.size { expect parse(corrected.bytes[..size]) fails Malformed { .. } }
 }

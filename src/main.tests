@@ -2,7 +2,7 @@
 import server/scenarios {
   CommandResult, check_concurrent, main_host, read_file, run_command, write_file,
 }
-import ./samples { printed }
+import ./samples { printed, reissued }
 
 const first = printed("2026-W01", "2026-01-08", "Ashford  3\nBrook End  ..")
 
@@ -398,6 +398,16 @@ test "a file that might be an early bulletin stops a snapshot if it can't be rea
 
     write_file("in/3.txt", "")
     expect run_command(command) == refuses(1, "3.txt: line 1: the bulletin doesn't finish with END")
+  })
+}
+
+test "a copy with a bad date stops every snapshot that it might belong in" with scenarios {
+  with_tool(() => {
+    before = run_command("snapshot in --as-of 2026-01-14")
+    write_file("in/2.txt", reissued(each("2026-01-15", "2026-01-10", "2026-01-2?"), second))
+    expect run_command("snapshot in{each("", " --as-of 2026-01-15")}")
+      == refuses(1, "2.txt: line 5: expected Reissued: and a date later than 2026-01-15")
+    expect before.exit_code == 0 and run_command("snapshot in --as-of 2026-01-14") == before
   })
 }
 

@@ -14,3 +14,8 @@ pub fn printed(week: Str, published: Str, rows: Str, footnotes: Str = "") -> Tex
     END
     """
 }
+
+// Marks what `printed` gave as a corrected copy.
+pub fn reissued(day: Str, text: Str) -> Text {
+  text.replace("\nDistrict  Total", "\nReissued: {day}\nDistrict  Total")
+}
