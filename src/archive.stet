@@ -4,8 +4,13 @@ import time { Date }
 import ./bulletin { Bulletin }
 import ./old_module { OldModule, Totals }
 
-// With no date, it takes every bulletin.
-pub type Archive { pub readonly as_of: Date?, pub readonly bulletins: List<Bulletin> }
+// With no date, it takes every bulletin. `bulletins` has each week's latest issue, for the tables.
+// The earlier ones are in `replaced`, and are kept only to check those that are still to be added.
+pub type Archive {
+  pub readonly as_of: Date?,
+  pub readonly bulletins: List<Bulletin>,
+  replaced: List<Bulletin>,
+}
   claim if @as_of is some(date) {
     every held in @bulletins { held.published <= date and (held.reissued else date) <= date }
   }
@@ -24,7 +29,7 @@ spec fn can_precede(first: Bulletin, second: Bulletin) -> Bool {
 pub fn Archive.new(as_of: Date?) -> Archive {
   claim result.as_of == as_of and result.bulletins.is_empty()
 
-  Archive { as_of, bulletins: [] }
+  Archive { as_of, bulletins: [], replaced: [] }
 }
 
 // A bulletin that's well formed, but contradicts the old reader or another bulletin.
@@ -92,8 +97,20 @@ pub fn Archive.add(edit self, contents: [u8]) {
   parsed = bulletin.parse(contents)
   check_totals(parsed, contents)
   for held in @bulletins { check_belong_together(parsed, held) }
-  place = @bulletins.find_where(held => parsed.week.is_before(held.week)) else @bulletins.size
-  @bulletins.insert(place, parsed)
+  for held in @replaced { check_belong_together(parsed, held) }
+  @keep(parsed)
+}
+
+// Puts a bulletin in its week's place, unless a later issue is there.
+fn Archive.keep(edit self, take new: Bulletin) {
+  place = @bulletins.find_where(held => not held.week.is_before(new.week)) else @bulletins.size
+  if place == @bulletins.size or new.week.is_before(@bulletins[place].week) {
+    @bulletins.insert(place, new)
+  } else if new.issued() > @bulletins[place].issued() {
+    @replaced.push(replace(edit @bulletins[place], new))
+  } else {
+    @replaced.push(new)
+  }
 }
 
 fn check_totals(parsed: Bulletin, contents: [u8]) {
@@ -176,7 +193,14 @@ fn check_belong_together(new: Bulletin, held: Bulletin) {
   }
 
   if new.week.year == held.week.year and new.week.number == held.week.number {
-    fail Conflict { problem: "there are two bulletins for {new.week}" }
+    if new.reissued == held.reissued {
+      on_day = if new.reissued is some(day) { " reissued on {day}" } else { "" }
+      fail Conflict { problem: "there are two bulletins for {new.week}{on_day}" }
+    }
+
+    if new.published != held.published {
+      fail Conflict { problem: "two issues for {new.week} have different Published dates" }
+    }
   }
 
   // One of the two must be misdated, which could let it into a snapshot too soon.

@@ -10,7 +10,11 @@ fn weeks_in(as_of: Str, texts: [Text]) -> Text {
     archive.add(text) catch Conflict { problem } { return problem }
   }
 
-  archive.bulletins.map(held => "{held.week}").join(" ")
+  archive.bulletins.map(held => label(held)).join(" ")
+}
+
+fn label(held: Bulletin) -> Text {
+  if held.reissued is some(day) { "{held.week}({day})" } else { "{held.week}" }
 }
 
 test "a bulletin is used from the day that it's published" {
@@ -27,7 +31,7 @@ test "a later bulletin has no effect, even if it's damaged or repeated" {
 test "a copy is used from the day that it's reissued, in its week's place" {
   corrected = reissued("2026-01-27", first)
   expect weeks_in("2026-01-26", [corrected, second]) == "2026-W02"
-  expect weeks_in("2026-01-27", [second, corrected]) == "2026-W01 2026-W02"
+  expect weeks_in("2026-01-27", [second, corrected]) == "2026-W01(2026-01-27) 2026-W02"
 }
 
 test "a later copy has no effect, even if it's damaged or repeated" {
@@ -73,6 +77,48 @@ test "a date that's out of order is refused wherever it comes" {
   refusal = in_any_order(first.replace("01-08", "01-16"), second, third)
   expect refusal == "the dates of 2026-W01 and 2026-W02 are out of order"
     or refusal == "the dates of 2026-W02 and 2026-W01 are out of order"
+}
+
+const early_copy = reissued("2026-01-20", first)
+const late_copy = reissued("2026-02-03", first)
+
+test "a week's latest issue is used, whatever order they come in" {
+  expect in_any_order(first, early_copy, late_copy) == "2026-W01(2026-02-03)"
+  expect in_any_order(first, late_copy, second) == "2026-W01(2026-02-03) 2026-W02"
+  expect in_any_order(first, second, reissued("2026-01-16", second))
+    == "2026-W01 2026-W02(2026-01-16)"
+}
+
+test "issues that clash are refused, even if a later copy replaces both" {
+  expect in_any_order(first, first, late_copy) == "there are two bulletins for 2026-W01"
+  expect in_any_order(early_copy, early_copy, late_copy)
+    == "there are two bulletins for 2026-W01 reissued on 2026-01-20"
+  expect in_any_order(each(first, early_copy).replace("01-08", "01-09"), late_copy, second)
+    == "two issues for 2026-W01 have different Published dates"
+}
+
+test "two first issues are a repeated week, whatever their dates" {
+  expect in_any_order(first, first.replace("01-08", "01-09"), second)
+    == "there are two bulletins for 2026-W01"
+}
+
+test "a replaced issue is still checked" {
+  expect weeks_in("", [late_copy, first.replace("Measles", "Mumps")])
+    == "it's about Mumps, but 2026-W01 is about Measles"
+  expect weeks_in("", [late_copy, first.replace("END", "")]) fails bulletin.Malformed { .. }
+  expect weeks_in("", [late_copy, printed("2026-W01", "2026-01-08", "Ashford  3  *", "*  U +1")])
+    == "the old reader refuses it: can't read the row 'Ashford  3  *'"
+}
+
+test "a copy's Published date has to be in order" {
+  expect weeks_in("", [second, late_copy.replace("01-08", "01-16")])
+    == "the dates of 2026-W01 and 2026-W02 are out of order"
+}
+
+test "the old reader has to agree about a copy's totals" {
+  totals = Totals { this_year: Map.of_pairs([("Ashford", 4)]), last_year: Map() }
+  OldModule.read_totals.answer_next(totals)
+  expect weeks_in("", [late_copy]) == "the old reader disagrees about the total for Ashford"
 }
 
 fn when_old_reader_says(totals: [(Text, Int?)]) -> Text {
