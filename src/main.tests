@@ -642,6 +642,22 @@ test "write doesn't repeat a week that's there under another name" with scenario
   })
 }
 
+test "write adds a first issue beside its copy, but never in the copy's place" with scenarios {
+  with_tool(() => {
+    corrected = reissued("2026-01-27", printed("2026-W01", "2026-01-08", "Ashford  2"))
+    write_file("b/2026-W01.txt", corrected)
+    expect_write_refused("Measles", refuses(1, "2026-W01.txt is already there, and is different"))
+
+    write_file("new/copy.txt", corrected)
+    expect write_from(two_weeks) == prints("2 bulletins written")
+    expect run_command("totals new") == prints("""
+      bulletin,published,district,status,total
+      2026-W01,2026-01-08,Ashford,reported,2
+      2026-W02,2026-01-15,Ashford,reported,7
+      """)
+  })
+}
+
 test "write doesn't put a folder's dates out of order" with scenarios {
   with_tool(() => {
     write_file("b/2025-W52.txt", printed("2025-W52", "2026-01-09", "Ashford  3"))
@@ -774,7 +790,16 @@ test "for_year is the only column that may be left out" with scenarios {
 
 type Slot = Int where 0 <= it <= 3
 type Naming = as_written | sorts_first | sorts_last | hidden | not_txt
-type Contents = as_written | retyped | other_disease | postponed | damaged | old_reader_refuses
+
+type Contents =
+  | as_written
+  | retyped
+  | other_disease
+  | postponed
+  | damaged
+  | old_reader_refuses
+  | corrected
+
 type Existing { slot: Slot, naming: Naming, contents: Contents }
 type Folder = List<Existing> where it.size <= 4
 
@@ -804,6 +829,7 @@ fn name_and_text(file: Existing, written: Map<Text, Text>) -> (Text, Text) {
     :postponed => retyped.replace(published, "2026-01-23")
     :damaged => retyped.replace("END", "")
     :old_reader_refuses => printed(week, published, "Ashford  3  *", "*  U +1")
+    :corrected => reissued("2026-02-03", retyped)
   }
 
   (name, text)

@@ -1,7 +1,7 @@
 // Checks the rules on the printed tables, for bulletins that needn't make sense: their totals rise
 // and fall at random, their footnotes may not fit, and some are missing or postponed.
 import time { Date }
-import ./samples { printed }
+import ./samples { printed, reissued }
 import ./week { Week }
 
 type Few = Int where 0 <= it <= 5
@@ -179,6 +179,82 @@ test "each table is what it would be if no later bulletin existed" (issues: Issu
   expect reporting_delays(cut_off) == reporting_delays(complete)
   expect changes(cut_off) == changes(complete)
   expect totals(cut_off) == totals(complete)
+}
+
+// One file in a folder. It's a first issue if `weeks_after` is 0, and otherwise a copy.
+type File { slot: Few, weeks_after: Few, issue: Issue }
+type Files = List<File> where it.size <= 10
+
+// The slots are three weeks of 2026 and three of 2027.
+fn File.index(self) -> Int { @slot + 3 }
+
+fn File.published(self) -> Date { date_at(@index(), @issue.is_postponed) }
+
+fn File.came_out(self) -> Date {
+  @published().plus_days(7 * @weeks_after) else panic("that's a date")
+}
+
+fn File.clashes_with(self, other: File) -> Bool {
+  @slot == other.slot and (@weeks_after == other.weeks_after or @published() != other.published())
+}
+
+fn read_in_order(files: [File], as_of: Date?) -> Archive {
+  var archive = Archive.new(as_of)
+  for file in files {
+    text = text_of(file.index(), file.issue)
+    archive.add(if file.weeks_after == 0 { text } else { reissued("{file.came_out()}", text) })
+  }
+
+  archive
+}
+
+fn all_tables(archive: Archive) -> List<Text> {
+  [weekly_counts(archive), reporting_delays(archive), changes(archive), totals(archive)]
+}
+
+test "each table is what it would be with only each week's latest issue so far, as a first issue" (
+  drawn: Files,
+  now: u8,
+) {
+  var files = List<File>()
+  for file in drawn {
+    is_postponed = drawn.first_where(other => other.slot == file.slot)?.issue.is_postponed == true
+    fitted = File { ..file, issue: Issue { ..file.issue, is_postponed } }
+    if not files.any(other => other.clashes_with(fitted)) { files.push(fitted) }
+  }
+
+  day = files.get(Int(now) % max(files.size, 1))?.came_out() else return
+  as_of = each(none, day, day.plus_days(-1))
+  var chosen = List<File>()
+  for slot in 0..=5 {
+    known =
+      files.filter(file => file.slot == slot and file.came_out() <= (as_of else file.came_out()))
+    latest = known.max_by(file => file.weeks_after) else continue
+    chosen.push(File { ..latest, weeks_after: 0 })
+  }
+
+  expected = all_tables(read_in_order(chosen, none))
+  expect all_tables(read_in_order(files, as_of)) == expected
+  expect all_tables(read_in_order(files.reversed(), as_of)) == expected
+}
+
+test "issues are refused exactly when two for one week clash, and that week is named" (
+  drawn: Files,
+) {
+  files = each(drawn, drawn.reversed())
+  var clashing = List<Text>()
+  for at, file in files {
+    if files[..at].any(other => other.clashes_with(file)) {
+      clashing.push("{week_at(file.index())}")
+    }
+  }
+
+  _ = read_in_order(files, none) catch archive.Conflict { problem } {
+    expect clashing.first() is some(week) and problem.contains(week)
+    return
+  }
+
+  expect clashing.is_empty()
 }
 
 type Sparse {

@@ -8,7 +8,9 @@ import collections
 import csv
 import datetime
 import os
+import pathlib
 import random
+import re
 import subprocess
 import sys
 import time
@@ -93,3 +95,14 @@ for report in reports:
 delays = {row["weeks_late"]: int(row["net"]) for row in run("delays", "archive")}
 assert collections.Counter(delays) == by_delay
 assert sum(int(row["cases"]) for row in run("changes", "archive")) == by_delay.total()
+
+# Every bulletin gets a misprint, and a copy that mends it the next day.
+as_printed = list(run("changes", "archive"))
+for path in list(pathlib.Path("archive").iterdir()):
+    text = path.read_text(encoding="utf-8")
+    line = re.search(r"Published: (.*)\n", text)
+    reissued = datetime.date.fromisoformat(line[1]) + datetime.timedelta(1)
+    copy = text.replace(line[0], f"{line[0]}Reissued: {reissued}\n")
+    path.with_stem(path.stem + rng.choice("-_")).write_text(copy, encoding="utf-8")
+    path.write_text(text.replace("East", "Esat"), encoding="utf-8")
+assert list(run("changes", "archive")) == as_printed
