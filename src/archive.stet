@@ -20,14 +20,35 @@ pub type Archive {
     every first in @bulletins[..later] { can_precede(first, second) }
   }
 
+  // An issue is set aside only for a later copy, and no two of those that are set aside clash.
+  claim every earlier in @replaced {
+    any held in @bulletins { can_replace(held, earlier) }
+  }
+
+  claim every later, second in @replaced {
+    every first in @replaced[..later] { belong_together(first, second) }
+  }
+
 spec fn can_precede(first: Bulletin, second: Bulletin) -> Bool {
   first.disease == second.disease
     and (first.week.year, first.week.number) < (second.week.year, second.week.number)
     and first.published <= second.published
 }
 
+spec fn can_replace(later: Bulletin, earlier: Bulletin) -> Bool {
+  later.disease == earlier.disease
+    and (later.week.year, later.week.number) == (earlier.week.year, earlier.week.number)
+    and later.published == earlier.published
+    and later.reissued is some(day)
+    and day > (earlier.reissued else earlier.published)
+}
+
+spec fn belong_together(a: Bulletin, b: Bulletin) -> Bool {
+  can_precede(a, b) or can_precede(b, a) or can_replace(a, b) or can_replace(b, a)
+}
+
 pub fn Archive.new(as_of: Date?) -> Archive {
-  claim result.as_of == as_of and result.bulletins.is_empty()
+  claim result.as_of == as_of and result.bulletins.is_empty() and result.replaced.is_empty()
 
   Archive { as_of, bulletins: [], replaced: [] }
 }
@@ -43,6 +64,17 @@ spec fn is_among(wanted: Bulletin, bulletins: [Bulletin]) -> Bool {
   any held in bulletins { identical(held, wanted) }
 }
 
+spec fn Archive.holds(self, wanted: Bulletin) -> Bool {
+  is_among(wanted, @bulletins) or is_among(wanted, @replaced)
+}
+
+// Archives of the same issues use the same ones, whatever order they were added in.
+pub proof fn order_never_decides(a: Archive, b: Archive) {
+  require every held in a.bulletins { b.holds(held) }
+  require every held in b.bulletins { a.holds(held) }
+  claim every held in a.bulletins { is_among(held, b.bulletins) }
+}
+
 pub spec fn is_read_from(held: Bulletin, contents: [u8]) -> Bool {
   bulletin.parse(contents) returns parsed and identical(parsed, held)
 }
@@ -50,7 +82,8 @@ pub spec fn is_read_from(held: Bulletin, contents: [u8]) -> Bool {
 // Whether a file's bulletin is in the archive, or else is dated too late for it.
 pub spec fn Archive.has_taken(self, contents: [u8]) -> Bool {
   (@as_of is some(date) and bulletin.issue_date(contents) is some(day) and day > date)
-    or any held in @bulletins { is_read_from(held, contents) }
+    or (any held in @bulletins { is_read_from(held, contents) })
+    or any held in @replaced { is_read_from(held, contents) }
 }
 
 // Adds a bulletin, unless it came out too late.
@@ -64,17 +97,20 @@ pub fn Archive.add(edit self, contents: [u8]) {
 
   // No other is passed over.
   claim if succeeds and bulletin.issue_date(contents) is some(day) and day <= (@as_of else day) {
-    @bulletins.size == old @bulletins.size + 1
+    @bulletins.size + @replaced.size == old @bulletins.size + old @replaced.size + 1
   }
 
   claim if succeeds { @has_taken(contents) }
   claim if fails { identical(self, old self) }
 
   // None is lost, and nothing else gets in.
-  claim every held in old @bulletins { is_among(held, @bulletins) }
+  claim every held in old @bulletins { @holds(held) }
+  claim every held in old @replaced { is_among(held, @replaced) }
   claim every held in @bulletins {
     is_among(held, old @bulletins) or is_read_from(held, contents)
   }
+
+  claim every held in @replaced { (old self).holds(held) or is_read_from(held, contents) }
 
   // None gets in until the old reader has given the same totals for the same text.
   claim if not identical(self, old self) {
@@ -87,9 +123,9 @@ pub fn Archive.add(edit self, contents: [u8]) {
 
   // A sound bulletin is refused only if it contradicts one that's here.
   claim if fails and bulletin.parse(contents) returns parsed {
-    check_totals failed or any held in @bulletins {
-      not can_precede(parsed, held) and not can_precede(held, parsed)
-    }
+    check_totals failed
+      or (any held in @bulletins { not belong_together(parsed, held) })
+      or any held in @replaced { not belong_together(parsed, held) }
   }
 
   if @as_of is some(date) and bulletin.issue_date(contents) is some(day) and day > date { return }
@@ -103,6 +139,10 @@ pub fn Archive.add(edit self, contents: [u8]) {
 
 // Puts a bulletin in its week's place, unless a later issue is there.
 fn Archive.keep(edit self, take new: Bulletin) {
+  proved require if @as_of is some(date) { new.issued() <= date }
+  proved require every held in @bulletins { belong_together(new, held) }
+  proved require every held in @replaced { belong_together(new, held) }
+
   place = @bulletins.find_where(held => not held.week.is_before(new.week)) else @bulletins.size
   if place == @bulletins.size or new.week.is_before(@bulletins[place].week) {
     @bulletins.insert(place, new)
@@ -186,7 +226,7 @@ fn disputed_revision(parsed: Bulletin, old_totals: Map<Text, Int>) -> Text? {
 }
 
 fn check_belong_together(new: Bulletin, held: Bulletin) {
-  claim succeeds == (can_precede(new, held) or can_precede(held, new))
+  claim succeeds == belong_together(new, held)
 
   if new.disease != held.disease {
     fail Conflict { problem: "it's about {new.disease}, but {held.week} is about {held.disease}" }
