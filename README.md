@@ -42,6 +42,19 @@ A bulletin may revise last year in a second table, between its rows and its foot
 Each row restates a district's whole total for last year, and its footnotes name that year's weeks.
 Any change that they don't explain is unassigned. A revision counts from its bulletin's date.
 
+A corrected copy of a bulletin can sit in the folder beside the first issue, or without it. It
+repeats that issue's week and date, and adds the later day that it came out:
+
+    Week: 2026-W02
+    Published: 2026-01-15
+    Reissued: 2026-01-27
+
+The copy replaces the whole first issue in all four tables, and of several copies the latest wins.
+With `--as-of`, it does so from the day that it was reissued, so earlier tables keep the misprint.
+It keeps its week's place, and the `published` column, the delays and the check that weeks are dated
+in order go by `Published:`. A replaced issue is still checked. Two issues for a week are refused if
+their `Published:` dates differ, if they have the same `Reissued:` date, or if neither has one.
+
 **`snapshot`** lists weekly counts. A district's `cases` for a year add up to the latest total
 printed for that year, in either table. The latest year in use ends at its latest bulletin, and each
 earlier one runs to its last ISO week, 52 or 53. But a year with no bulletin and no revision lists
@@ -105,23 +118,31 @@ this run made.
   `=A1` as a formula.
 - A bulletin can revise last year only in its second table, and no earlier year at all. One with
   `R W52 +1` on January's own row is refused, which stops every table from its date on.
-- A reissued bulletin is refused too, as is any second bulletin for a week.
+- A case that only a corrected copy has looks prompter in the delays than it was, since they go by
+  `Published:`.
+- Later bulletins are taken to build on a copy's totals, even those that came out before it. If one
+  carried the misprint on, the difference is read as a change in that bulletin.
 
 ## What's proved
 Every table is made from an archive of bulletins. Of that archive:
 - It's of the folder and the date that the command was given. Every .txt file there that isn't
-  hidden is in it, unless it's dated later, or else the command fails. Nothing else is in it.
-- A bulletin dated after the snapshot has no effect on it, even if the rest of its text is damaged.
+  hidden is in it, unless it's dated later, or else the command fails. Nothing else is used.
+- A bulletin published after the snapshot, or a copy reissued after it, has no effect on it, even if
+  the rest of its text is damaged.
 - No bulletin enters it unless the old reader gave the same districts and totals for the same text,
   in each of its tables.
-- Its bulletins are about one disease, one to a week, in the order of both their weeks and their
-  dates. A well-formed one is refused only if it would break that, or if the old reader refuses it
+- It uses one issue for each week, whole, as it was read from one file. That's the one that came out
+  last, so the order in which the files are read never decides which.
+- The bulletins in use are about one disease, in the order of both their weeks and their
+  `Published:` dates. A week's issues share their disease and that date, and came out on different
+  days. A well-formed one is refused only if it would break that, or if the old reader refuses it
   or disagrees.
 
 Of the numbers that `snapshot`, `changes` and `delays` are printed from:
 - A district gets one set of weekly counts for each year that lists it, in that year's bulletins or
   the next year's revised totals, and for no other. With its unassigned corrections, they add up
-  exactly to the latest total printed for that year, in either table.
+  exactly to the latest total printed for that year, in either table. A copy stands in its week's
+  place.
 - A revised total changes no count in its bulletin's own year, and is never counted as new. It
   changes one of last year's weeks only through a footnote that names it.
 - That set has each week of the year once, except that the latest year ends at its latest bulletin.
@@ -145,11 +166,12 @@ Of the step in `write` that saves the bulletins:
 That `write` goes ahead when it should, words a refusal as reading would, counts its files and takes
 turns with another `write` is only tested. Other programs can still change the folder while it runs.
 
-**Where the proofs stop.** They start from what the parser makes of a bulletin, its date included,
+**Where the proofs stop.** They start from what the parser makes of a bulletin, its dates included,
 and end before the CSV is written. Of the parser, it's proved only that a correction names an
-earlier week, or under a revised total one that last year had, that a row names no week twice, and
-that a bulletin has the date by which it was let in. The proofs don't rule out a panic: indexes and
-arithmetic that the compiler can't show to be safe are checked at run time, as are Python's answers.
+earlier week, or under a revised total one that last year had, that a row names no week twice, that
+a copy was reissued after it was published, and that a bulletin has the date by which it was let in.
+The proofs don't rule out a panic: indexes and arithmetic that the compiler can't show to be safe
+are checked at run time, as are Python's answers.
 
 **Only tested** are reading a bulletin's text and the command line, the bulletin and date that each
 change is listed under, the delays, printing the tables, and all of the Python. The main
@@ -161,7 +183,10 @@ generated tests are these:
 - Bulletins are drawn at random, and the printed tables have to add up, agree with each other, and
   show nothing of a later bulletin. Taking out a year's revised totals may change only the year
   before.
+- Several issues of each week are drawn, and on any date the tables have to be those of each week's
+  latest issue alone. They have to be refused exactly when two clash, and the week named.
 - Folders are drawn at random, and `write` has to go ahead exactly when copying its bulletins in by
   hand leaves a folder that can be read.
 
-Thirty years of 1,000 districts (55 MB) take 5 to 10 seconds and 700 MB to read.
+Thirty years of 1,000 districts (55 MB) take 5 to 10 seconds and 700 MB to read. A corrected copy
+of every bulletin nearly doubles the time, and adds 230 MB.
