@@ -95,9 +95,10 @@ whose corrections are still to come.
 **`write`** has Python print bulletins from made-up counts. Each row is what a district sent for one
 `bulletin`. The first `cases` for a `week` are its count, and later ones are added to it. Leave
 `week` empty for an undated correction, or `cases` empty just to list a district. `published`
-defaults to the Thursday after the bulletin's week. The column `for_year` is optional. If it's the
-year before `year`, the row revises that year, and `week` is one of its weeks. Such a row needs
-`cases`, and a district that the counts list in last year's own bulletins.
+defaults to the Thursday after the bulletin's week, or the previous bulletin's date if that's later.
+The column `for_year` is optional. If it's the year before `year`, the row revises that year, and
+`week` is one of its weeks. Such a row needs `cases`, and a district that the counts list in last
+year's own bulletins. Any other column is ignored, even a misspelt `for_year`.
 
 It goes ahead only if the folder, with the new bulletins in it, could be read without `--as-of`.
 Otherwise it writes nothing, and fails as reading that folder would, so the file that it names may
@@ -124,58 +125,62 @@ this run made.
   carried the misprint on, the difference is read as a change in that bulletin.
 
 ## What's proved
-Every table is made from an archive of bulletins. Of that archive:
-- It's of the folder and the date that the command was given. Every .txt file there that isn't
-  hidden is in it, unless it's dated later, or else the command fails. Nothing else is used.
-- A bulletin published after the snapshot, or a copy reissued after it, has no effect on it, even if
-  the rest of its text is damaged.
-- No bulletin enters it unless the old reader gave the same districts and totals for the same text,
-  in each of its tables.
-- It uses one issue for each week, whole, as it was read from one file. That's the one that came out
-  last, so the order in which the files are read never decides which.
-- The bulletins in use are about one disease, in the order of both their weeks and their
-  `Published:` dates. A week's issues share their disease and that date, and came out on different
-  days. A well-formed one is refused only if it would break that, or if the old reader refuses it
-  or disagrees.
+Which bulletins a table uses:
+- It uses only the folder that you named. No .txt file there is passed over, unless it's hidden or
+  dated after `--as-of`.
+- A bulletin published after `--as-of`, or a copy reissued after it, has no effect, even if it's
+  damaged below its dates. But a file whose `Published:` line is unreadable or out of place stops
+  every table, however late it came out.
+- No bulletin is used unless the old reader gave the same districts and totals, in both its tables.
+- Each week uses one whole issue, the last to come out by that date. The order of the files never
+  decides which.
+- The bulletins are about one disease, and their `Published:` dates are in the order of their weeks.
+  A week's issues share that date, and came out on different days. A bulletin that the parser
+  accepts is refused only if it would break that, or if the old reader refuses it or disagrees.
 
-Of the numbers that `snapshot`, `changes` and `delays` are printed from:
-- A district gets one set of weekly counts for each year that lists it, in that year's bulletins or
-  the next year's revised totals, and for no other. With its unassigned corrections, they add up
-  exactly to the latest total printed for that year, in either table. A copy stands in its week's
-  place.
-- A revised total changes no count in its bulletin's own year, and is never counted as new. It
-  changes one of last year's weeks only through a footnote that names it.
-- That set has each week of the year once, except that the latest year ends at its latest bulletin.
-  Which years have 53 weeks is only tested, for every year from 0 to 9999.
-- A week is `reported` or `unseparated` exactly when a bulletin shows a report for it, and no later
-  N footnote denies that. So a failure to report that's printed as `..` or N never becomes a zero,
-  and a zero never becomes a failure to report.
-- A footnote's cases are never counted as new, and an earlier week changes only if a footnote names
-  it. A week's count is the report that stands plus each revision that fits, and is never negative.
-- A week whose on-time report stands is `unseparated` exactly when the part of the change that no
-  footnote explains is a fall, or is a rise after a silent week with no L or N footnote, or when a
-  bulletin since the district's last total is missing. Any other rise is taken as that week's count.
+The numbers behind `snapshot`, `changes` and `delays`:
+- A district has one set of weekly counts for each year that lists it, in that year's bulletins or
+  the next year's revised totals, and for no other. The set has each week of the year once, except
+  that the latest year ends at its latest bulletin.
+- Those counts and the unassigned cases add up exactly to the latest total printed for that year, in
+  either table. A copy's totals stand in its week's place.
+- A week is `reported` or `unseparated` exactly when a bulletin shows a report for it that no later
+  N footnote denies. So `..` is never read as a zero, nor a zero as a failure to report. But a total
+  that's printed again unchanged counts as a report of zero, and a later L footnote doesn't undo it.
 - A week is `no_bulletin` exactly when its bulletin is missing and no late report has filled it.
+- A week's count is its report plus each revision that fits, and is never negative. A footnote's
+  cases are never counted as new, and an earlier week changes only if a footnote names it.
+- A revised total for last year is never counted as new, and changes none of this year's counts.
+- When a district reports on time, the week's count is the change in its total, less the footnotes'
+  cases. The week is `unseparated` instead in just three cases:
+  - That would be negative.
+  - It's above zero, and follows a silent week for which the row has no L or N footnote.
+  - A bulletin since the district's last total is missing.
 - The changes that are assigned to a week add up to its count, and the others to what's unassigned.
 
-Of the step in `write` that saves the bulletins:
-- It neither saves anything nor succeeds until the folder's bulletins, and all those that it saves,
-  have gone into one such archive, with no date. If it refuses, it has saved nothing.
-- Nothing else changes a file, and its calls can't replace one.
-
-That `write` goes ahead when it should, words a refusal as reading would, counts its files and takes
-turns with another `write` is only tested. Other programs can still change the folder while it runs.
+What `write` does to your files:
+- It saves nothing, and doesn't succeed, until the folder and the bulletins that it saves have
+  passed the checks above together, with no `--as-of`.
+- If it refuses the input, it has saved nothing. A disk error or an interruption can still leave
+  only some of the bulletins saved.
+- It never replaces a file, and no other command writes one. Other programs can still change the
+  folder while it runs.
 
 **Where the proofs stop.** They start from what the parser makes of a bulletin, its dates included,
-and end before the CSV is written. Of the parser, it's proved only that a correction names an
-earlier week, or under a revised total one that last year had, that a row names no week twice, that
-a copy was reissued after it was published, and that a bulletin has the date by which it was let in.
-The proofs don't rule out a panic: indexes and arithmetic that the compiler can't show to be safe
-are checked at run time, as are Python's answers.
+and end before the CSV is written. They do show that a parsed bulletin makes sense: a correction
+names an earlier week (under a revised total, one that last year had), no row names a week twice,
+and a copy is dated after its first issue. They don't rule out a panic: indexes and arithmetic that
+the compiler can't show to be safe are checked at run time, as are Python's answers.
 
-**Only tested** are reading a bulletin's text and the command line, the bulletin and date that each
-change is listed under, the delays, printing the tables, and all of the Python. The main
-generated tests are these:
+**Only tested** are:
+- Reading a bulletin's text and the command line, and all of the Python.
+- Which years have 53 weeks, for every year from 0 to 9999.
+- The delays, and the exact kind, bulletin and date that each change is listed under.
+- Printing the tables, including the word for each status.
+- That `write` goes ahead when it should, saves every bulletin, counts its files, gives the same
+  refusal as reading would, and takes turns with another `write`.
+
+The main generated tests are these:
 - Python prints bulletins from generated reports, and the snapshots have to give those back, across
   the new year too.
 - Years with known counts are printed with unexplained silences and missing bulletins, and every
