@@ -44,3 +44,49 @@ Totals are one district's, from week 1.
    has its year's cases under both names. A year with no bulletin has no rows. Earlier weeks stay
    `reported` after a missing bulletin. `=A1` goes out as it is. Cases that first appeared in a
    June copy of week 1 have a delay of 0.
+
+## 2027-01-08, second review, at 39fc466
+**No bug found.** These were tried on the built program, away from what the review above covered:
+- `--as-of` empty, malformed, misplaced and given twice (the last wins). Folders named with `.`,
+  `..`, links and shell characters. Dangling links and pipes in the folder.
+- Other locales, an empty environment, closed streams, and Python files in the working folder.
+- 300 shuffled sets of counts across a new year, with names such as `END`, `..` and `Reissued: …`.
+  After `write`, the snapshots on up to three dates each gave back the counts that had been sent.
+- Each line of a copy with both tables deleted, repeated, joined to the next and moved (400 files).
+  Each was refused or made no difference, unless what was left was another well-formed bulletin.
+- CSV from a spreadsheet, with repeated headings, too many cells, times for dates, and cut short.
+- Time grows in line with the counts. A million rows take about 10 s to write and 2 s to read, over
+  20 years or one. 10,400 small bulletins take 2 s to write.
+
+### For the owner to decide
+As above, each is documented or could be intended, and the worst come first.
+
+10. **The week after an unexplained fall gets the whole rebound.** Totals of 40, 0 (printed for a
+    district that sent nothing) and 52 give week 3 as `reported`, 52, though weeks 2 and 3 had 12
+    between them. Week 2 is `unseparated`, with -40 unassigned. Should week 3 be too (rule 5)?
+11. **A copy that fills in a `..` is overruled by the older bulletin after it.** Take totals of 4,
+    `..` and 13, the last with `N W02`, so that week 3 is 9. Add a copy of week 2 that says 11,
+    reissued after week 3 came out. Week 2 stays `no_report`, its 7 cases are `retracted`, and week
+    3 falls to `reported`, 2. With 20 and `L W02 7` in week 3, week 2 is 7, but week 3 is again 2
+    and not 9. This is point 1 by another road, and it needs no misprinted number.
+12. **A footnote that's printed again is applied again.** Last year ends at 520, with 10 in week 52.
+    If three January bulletins each restate it as 523 with `R W52 +3`, week 52 is `reported` as 19
+    and not 13, with -6 unassigned. Within a year there's no sign at all: totals of 4, 14 and 23,
+    the last two with `R W01 +3`, give 10, 7 and 6.
+13. **A copy that mends the `Week:` line doesn't replace its first issue.** If the folder's first
+    bulletin says `2025-W01` for `2026-W01`, its 4 cases are in both years once the copy is added.
+    If week 3 (total 20, after 4) was headed week 2, and the real week 2 is lost, the copy leaves
+    week 2 `reported` as 16 and week 3 as 0. Both exit 0. Should two weeks with one `Published:`
+    date and the same rows be flagged?
+14. **A silence is treated in two ways.** Totals of 4, `..` and 13 leave week 3 `unseparated`. But
+    4, 4 with `N W02`, and 13 give it as `reported`, 9, though week 2 is `no_report` in both.
+    NOTES.md allows this, and `write` relies on it. README.md's "follows a silent week for which
+    the row has no L or N footnote" is proved only of a week with no total, and should say so.
+15. **A wrong date on a late copy can fix it in place.** `Reissued: 2062-01-27`, for 2026, is
+    accepted, and without `--as-of` it wins over every true copy that follows.
+16. **A table doesn't wait for a running `write`.** Snapshots taken during one exited 0 with anything
+    from 1,661 to 29,921 of the full 31,901 lines. Each just looks like a folder that ends earlier.
+17. **Three small failures, none of which loses data.** `write --out DIR/.` exits 2 and calls the
+    path invalid, though `DIR`, `DIR/` and `.` work, and the tables read `DIR/.`. A mark such as `*`
+    or `A` is refused by the old reader, though the layout doesn't say that marks are small letters.
+    Under `ulimit -f 100`, the call of Python panics with "too many open files" (10000 is enough).
