@@ -157,6 +157,55 @@ test "a total that was only carried forward isn't a zero once a footnote says so
   })
 }
 
+// Fills the folder b from week 1 of 2026 on. Each item is a bulletin's rows and its footnotes.
+fn write_weeks(weeks: [(Str, Str)]) {
+  for index, (rows, footnotes) in weeks {
+    week = "2026-W{(index + 1).zero_pad(2)}"
+    thursday = Date.of(2026, 1, 8)?.plus_days(7 * index) else panic("that's a date")
+    write_file("b/{week}.txt", printed(week, "{thursday}", rows, footnotes))
+  }
+}
+
+test "the rise after an unexplained fall isn't given to its week" with scenarios {
+  with_tool(() => {
+    write_weeks([
+      ("Ashford  40\nBrook End  40\nCarrow  40\nDale  40", ""),
+      ("Ashford  0\nBrook End  0\nCarrow  38  a\nDale  38", "a  U -2"),
+      ("Ashford  52\nBrook End  0\nCarrow  45\nDale  41  a", "a  R W01 +3"),
+      ("Ashford  60\nBrook End  52\nCarrow  45\nDale  46", ""),
+      ("Ashford  61\nBrook End  55\nCarrow  47\nDale  50", ""),
+    ])
+
+    expect run_command("snapshot b") == prints("""
+      year,district,week,status,cases
+      2026,Ashford,1,reported,40
+      2026,Ashford,2,unseparated,
+      2026,Ashford,3,unseparated,
+      2026,Ashford,4,reported,8
+      2026,Ashford,5,reported,1
+      2026,Ashford,,unassigned,12
+      2026,Brook End,1,reported,40
+      2026,Brook End,2,unseparated,
+      2026,Brook End,3,reported,0
+      2026,Brook End,4,unseparated,
+      2026,Brook End,5,reported,3
+      2026,Brook End,,unassigned,12
+      2026,Carrow,1,reported,40
+      2026,Carrow,2,reported,0
+      2026,Carrow,3,reported,7
+      2026,Carrow,4,reported,0
+      2026,Carrow,5,reported,2
+      2026,Carrow,,unassigned,-2
+      2026,Dale,1,reported,43
+      2026,Dale,2,unseparated,
+      2026,Dale,3,reported,0
+      2026,Dale,4,unseparated,
+      2026,Dale,5,reported,4
+      2026,Dale,,unassigned,3
+      """)
+  })
+}
+
 test "changes says where each case came from" with scenarios {
   with_tool(() => {
     expect run_command("changes in") == prints("""
