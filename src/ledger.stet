@@ -174,7 +174,7 @@ fn Ledger.post(edit self, bulletin: Bulletin, row: Row?) {
   }
 
   claim standing(@figures[@figures.size - 1])
-    == own_standing(row, bulletin.week.number, old @total, since, is_any_lost)
+    == own_standing(row, bulletin.week.number, old @total, since, is_any_lost, false)
   claim @total_week == if row is none { old @total_week } else { bulletin.week.number }
 
   // Each earlier week gets exactly the corrections that name it.

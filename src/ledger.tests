@@ -188,3 +188,22 @@ test "a count is the week's true one, and is withheld only where there's doubt" 
     }
   }
 }
+
+// If `fall` is above 0, the week's total is misprinted as that much less than the one before it.
+type DippingWeek { cases: FewCases, undated: FewCases, fall: FewCases }
+type DippingYear = List<DippingWeek> where it.size <= 53
+
+test "a week gets its true count, or none if its total or the one before was printed too low" (
+  year: DippingYear,
+) {
+  var items = List<Text>(), expected = List<Figure>(), total = 0, shown = 0
+  for week in year {
+    was_right = shown == total
+    total += week.cases + week.undated
+    shown = if 0 < week.fall <= shown { shown - week.fall + week.undated } else { total }
+    items.push("{shown}; U +{week.undated}")
+    expected.push(if was_right and shown == total { :reported(week.cases) } else { :unseparated })
+  }
+
+  expect ledger_of(items.map(item => item[..])).figures == expected
+}

@@ -117,6 +117,20 @@ spec fn accounts_for(footnotes: [Footnote], number: Int) -> Bool {
   has_late_report(footnotes, number) or has_denial(footnotes, number)
 }
 
+// How far a row has risen from the district's previous total, less its footnotes' cases.
+spec fn rise_from(total: Int, row: Row) -> Int {
+  row.total - total - row.footnotes.sum(note => footnoted_cases(note))
+}
+
+// Whether the district's total has had an unexplained fall, and no rise since.
+spec fn last_move_is_fall(district: Str, bulletins: [Bulletin]) -> Bool {
+  last = bulletins.last() else return false
+  earlier = bulletins[..bulletins.size - 1]
+  row = last.row(district) else return last_move_is_fall(district, earlier)
+  rise = rise_from(last_printed_total(district, earlier), row)
+  rise < 0 or (rise == 0 and last_move_is_fall(district, earlier))
+}
+
 // What a row says of its own week. The district's previous total was `total`, in week `since`, and
 // `is_any_lost` says whether a bulletin is missing between the two.
 spec fn own_standing(
@@ -125,13 +139,15 @@ spec fn own_standing(
   total: Int,
   since: Int,
   is_any_lost: Bool,
+  has_fallen: Bool,
 ) -> Standing {
   printed = row else return :no_report
   if printed.footnotes.has(:still_missing(current)) { return :no_report }
   if is_any_lost { return :unseparated }
 
-  rise = printed.total - total - printed.footnotes.sum(note => footnoted_cases(note))
-  is_all_its_own = every number in since + 1..current { accounts_for(printed.footnotes, number) }
+  rise = rise_from(total, printed)
+  is_all_its_own = not has_fallen
+    and every number in since + 1..current { accounts_for(printed.footnotes, number) }
   if rise == 0 or (rise > 0 and is_all_its_own) { :reported(rise) } else { :unseparated }
 }
 
@@ -178,7 +194,9 @@ spec fn week_standing(district: Str, bulletins: [Bulletin], number: Int) -> Stan
 
   since = last_total_week(district, earlier)
   is_any_lost = any between in since + 1..number { not has_week(earlier, between) }
-  own_standing(row, last.week.number, last_printed_total(district, earlier), since, is_any_lost)
+  total = last_printed_total(district, earlier)
+  has_fallen = last_move_is_fall(district, earlier)
+  own_standing(row, last.week.number, total, since, is_any_lost, has_fallen)
 }
 
 // What the year's own bulletins said of a week, with each of next year's corrections.
