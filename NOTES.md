@@ -1,8 +1,7 @@
 # Notes
 
 ## Open questions
-- Should a corrected copy replace the first issue in a table that's `--as-of` a day before the copy
-  came out? Its ticket doesn't say. That would break rule 1, so it doesn't.
+None.
 
 ## Rules that must always hold
 1. My snapshot never uses a bulletin that was published after its date, nor a corrected copy
@@ -29,6 +28,9 @@
 - After a missing bulletin, whatever the footnotes don't explain is unassigned, since the missing
   one may have had corrections. Earlier weeks go without those.
 - A fall that no footnote explains is unassigned, and its week is `unseparated`.
+- After such a fall in a year's own table, the district's next rise that year, less its footnotes'
+  cases, is `unexplained` too, and its week is `unseparated` unless it's marked N. A total that
+  doesn't move in between is still a report of zero.
 - A footnote is unassigned if it revises a week with no count, would make a count negative, or is a
   late report for a week that was already reported.
 - An N footnote for a week that looked reported makes it `no_report` from then on. Any cases that it

@@ -112,6 +112,8 @@ this run made.
 - A footnote's cases enter the total in the bulletin that prints it, even after an unexplained rise.
   So totals of 3, `..`, 13 and 20, the last with `L W02 4`, give week 4 a count of 3, though the 13
   may already have held those 4 cases.
+- Only the first rise after an unexplained fall is held back. Totals of 40, 0, 0, 20 and 52 give
+  week 3 a count of 0 and week 5 one of 32, though the total may have been too low until then.
 - A new spelling is a new district, whose first total is unassigned, so the year's cases so far are
   under both names. A district has rows only in a year whose bulletins list it, or for which the
   next year's revise its total.
@@ -152,9 +154,10 @@ The numbers behind `snapshot`, `changes` and `delays`:
   cases are never counted as new, and an earlier week changes only if a footnote names it.
 - A revised total for last year is never counted as new, and changes none of this year's counts.
 - When a district reports on time, the week's count is the change in its total, less the footnotes'
-  cases. The week is `unseparated` instead in just three cases:
+  cases. The week is `unseparated` instead in just four cases:
   - That would be negative.
-  - It's above zero, and follows a silent week for which the row has no L or N footnote.
+  - It's above zero, and follows a week with no total for which the row has no L or N footnote.
+  - It's the year's first rise since an unexplained fall.
   - A bulletin since the district's last total is missing.
 - The changes that are assigned to a week add up to its count, and the others to what's unassigned.
 
@@ -184,7 +187,7 @@ The main generated tests are these:
 - Python prints bulletins from generated reports, and the snapshots have to give those back, across
   the new year too.
 - Years with known counts are printed with unexplained silences and missing bulletins, and every
-  count that's given has to be the true one.
+  count that's given has to be the true one. So too with totals that are printed too low.
 - Bulletins are drawn at random, and the printed tables have to add up, agree with each other, and
   show nothing of a later bulletin. Taking out a year's revised totals may change only the year
   before.

@@ -42,6 +42,7 @@ pub type Ledger {
   pub readonly has_total: Bool = false,         // Whether either table has printed one.
   pub readonly total_week: WeekNumber? = none,  // The year's last week that had a total.
   pub readonly changes: List<Change> = [],
+  has_fallen: Bool = false,  // Whether no rise has followed an unexplained fall.
 }
   claim @figures.sum(figure => figure.cases() else 0) + @unassigned == @total
   claim @changes.sum(change => change.cases) == @total
@@ -82,6 +83,7 @@ pub fn Ledger.of(
   for at, bulletin in bulletins {
     invariant ledger.total == last_printed_total(district, bulletins[..at])
     invariant (ledger.total_week else 0) == last_total_week(district, bulletins[..at])
+    invariant ledger.has_fallen == last_move_is_fall(district, bulletins[..at])
     invariant every number in (ledger.total_week else 0) + 1..=53 {
       (standing_at(ledger.figures, number) is :no_bulletin) == not has_week(bulletins[..at], number)
     }
@@ -174,8 +176,10 @@ fn Ledger.post(edit self, bulletin: Bulletin, row: Row?) {
   }
 
   claim standing(@figures[@figures.size - 1])
-    == own_standing(row, bulletin.week.number, old @total, since, is_any_lost, false)
+    == own_standing(row, bulletin.week.number, old @total, since, is_any_lost, old @has_fallen)
   claim @total_week == if row is none { old @total_week } else { bulletin.week.number }
+  spec rise = if row is some(printed) { rise_from(old @total, printed) } else { 0 }
+  claim @has_fallen == (rise < 0 or (rise == 0 and old @has_fallen))
 
   // Each earlier week gets exactly the corrections that name it.
   claim every number in 1..bulletin.week.number {
@@ -219,7 +223,7 @@ fn Ledger.post(edit self, bulletin: Bulletin, row: Row?) {
   gap = @gap_before(current, printed.footnotes)
   @apply_all(bulletin, printed.footnotes)
   rest = printed.total - @total
-  figure = own_figure(rest, gap, printed.footnotes.has(:still_missing(current)))
+  figure = own_figure(rest, gap, @has_fallen, printed.footnotes.has(:still_missing(current)))
   @figures.push(figure)
   @total += rest
   if figure is :reported(_) {
@@ -227,6 +231,7 @@ fn Ledger.post(edit self, bulletin: Bulletin, row: Row?) {
   } else if rest != 0 {
     @unassigned += rest
     @changes.push(change_in(bulletin, :unexplained, none, rest))
+    @has_fallen = rest < 0
   }
 
   @has_total = true
@@ -261,12 +266,13 @@ fn Ledger.gap_before(self, current: WeekNumber, footnotes: [Footnote]) -> Gap {
   gap
 }
 
-// Decides the bulletin's own week, given the change in the total that no footnote explains.
-fn own_figure(rest: Int, gap: Gap, is_still_missing: Bool) -> Figure {
+// Decides the bulletin's own week, given the change in the total that no footnote explains. A
+// total that fell may have been too low, so the next rise may only be making that up.
+fn own_figure(rest: Int, gap: Gap, has_fallen: Bool, is_still_missing: Bool) -> Figure {
   if is_still_missing { return :no_report }
   match gap {
-    :accounted_for if rest >= 0 => :reported(rest)
-    :silent_weeks if rest == 0 => :reported(0)
+    :accounted_for | :silent_weeks if rest == 0 => :reported(0)
+    :accounted_for if rest > 0 and not has_fallen => :reported(rest)
     else => :unseparated
   }
 }
@@ -278,6 +284,7 @@ fn Ledger.apply_all(edit self, bulletin: Bulletin, footnotes: [Footnote]) {
   }
 
   claim @year == old @year and @has_total == old @has_total and @total_week == old @total_week
+  claim @has_fallen == old @has_fallen
   claim @total == old @total + footnotes.sum(note => footnoted_cases(note))
   claim @figures.size == old @figures.size
   claim every index, figure in old @figures {

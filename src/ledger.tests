@@ -56,7 +56,7 @@ test "no report is different from a report of zero" {
 test "a footnote that a week had no report takes back what looked like one" {
   expect outcome(["3", "3", "8; N W02"]) == "3 no_report 5 | 0"
   expect outcome(["3", "5", "8; N W02"]) == "3 no_report 3 | 2"
-  expect outcome(["3", "1", "8; N W02"]) == "3 no_report 7 | -2"
+  expect outcome(["3", "1", "8; N W02"]) == "3 no_report unseparated | 5"
   expect outcome(["..", "6; L W01 4", "7; R W01 +1", "7; N W01"]) == "no_report 2 0 0 | 5"
   expect outcome(["3", "5", "8; N W02", "13; L W02 4"]) == "3 4 3 1 | 2"
   expect outcome(["3", "lost", "8; N W02"]) == "3 no_bulletin unseparated | 5"
@@ -83,6 +83,15 @@ test "a change that fits no week is unassigned" {
   expect outcome(["3", "9", "6; R W01 -4"]) == "3 6 1 | -4"
   expect outcome(["3", "9; L W01 4"]) == "3 2 | 4"
   expect outcome(["lost", "5", "8; R W01 +1"]) == "no_bulletin unseparated 2 | 6"
+}
+
+test "any unexplained fall holds back the next rise, and only that one" {
+  expect outcome(["5", "3", "..", "9; N W03", "10"]) == "5 unseparated no_report unseparated 1 | 4"
+  expect outcome(["5", "3", "9; N W03", "10"]) == "5 unseparated no_report 1 | 4"
+  expect outcome(["5", "3; N W02", "9", "10"]) == "5 no_report unseparated 1 | 4"
+  expect outcome(["5", "lost", "3", "9", "10"]) == "5 no_bulletin unseparated unseparated 1 | 4"
+  expect outcome(["5", "6; R W01 +3", "9", "10"]) == "8 unseparated unseparated 1 | 1"
+  expect outcome(["5", "3", "3; R W01 -1", "5"]) == "4 unseparated unseparated 2 | -1"
 }
 
 test "each change is listed with its kind and its week" {
