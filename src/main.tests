@@ -206,6 +206,34 @@ test "the rise after an unexplained fall isn't given to its week" with scenarios
   })
 }
 
+test "a late report takes the place of a zero, but not of a week's cases" with scenarios {
+  with_tool(() => {
+    write_weeks([
+      ("Ashford  4\nBrook End  4", ""),
+      ("Ashford  4\nBrook End  6", ""),
+      ("Ashford  12  a\nBrook End  14  a", "a  L W02 5"),
+    ])
+
+    expect run_command("changes b") == prints("""
+      year,district,bulletin,published,kind,week,cases
+      2026,Ashford,2026-W01,2026-01-08,new,1,4
+      2026,Ashford,2026-W02,2026-01-15,retracted,2,0
+      2026,Ashford,2026-W03,2026-01-22,late,2,5
+      2026,Ashford,2026-W03,2026-01-22,new,3,3
+      2026,Brook End,2026-W01,2026-01-08,new,1,4
+      2026,Brook End,2026-W02,2026-01-15,new,2,2
+      2026,Brook End,2026-W03,2026-01-22,unplaceable,2,5
+      2026,Brook End,2026-W03,2026-01-22,new,3,3
+      """)
+    expect run_command("delays b") == prints("""
+      weeks_late,reports,added,withdrawn,net,percent_known
+      0,5,16,0,16,76.2
+      1,1,5,0,5,100.0
+      unknown,0,5,0,5,
+      """)
+  })
+}
+
 test "changes says where each case came from" with scenarios {
   with_tool(() => {
     expect run_command("changes in") == prints("""
