@@ -330,7 +330,7 @@ fn Ledger.apply(edit self, bulletin: Bulletin, footnote: Footnote) {
   claim if footnote is :late(number, cases) {
     number <= @figures.size
       and @figures[number - 1]
-        == if was_reported((old @figures)[number - 1]) {
+        == if (old @figures)[number - 1] is :unseparated | :reported(1..) {
           (old @figures)[number - 1]
         } else {
           :reported(cases)

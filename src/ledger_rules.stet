@@ -154,7 +154,8 @@ spec fn own_standing(
 // What a footnote makes of week `number`.
 spec fn corrected(was: Standing, number: Int, footnote: Footnote) -> Standing {
   match footnote {
-    :late(named, cases) if named == number and was is :no_report | :no_bulletin => :reported(cases)
+    :late(named, cases) if named == number and was is :no_report | :no_bulletin | :reported(0) =>
+      :reported(cases)
     :revised(named, cases) if named == number and was is :reported(had) and had + cases >= 0 =>
       :reported(had + cases)
     :still_missing(named) if named == number and was is :reported(_) | :unseparated => :no_report

@@ -167,6 +167,29 @@ test "the delays count one report for each week that has a count" (issues: Issue
     == rows_of(weekly_counts(archive)).count(row => row[3] == "reported")
 }
 
+test "a week with a late report never looks as if it reported zero on time" (issues: Issues) {
+  for count in 1..=issues.size {
+    archive = archive_of(issues[..count])
+    latest = archive.bulletins.last() else continue
+    for account in accounts(archive) {
+      row = if account.year == latest.week.year {
+        latest.row(account.district)
+      } else if account.year == latest.week.year - 1 {
+        latest.last_year_row(account.district)
+      } else {
+        none
+      }
+
+      some(:late(week, cases)) = row?.footnotes.first() else continue
+      if account.ledger.figures[week - 1] == :reported(0) {
+        given =
+          account.ledger.changes.filter(change => change.kind.is_assigned() and change.week == week)
+        expect cases == 0 and given.map(change => change.kind) == [:late]
+      }
+    }
+  }
+}
+
 test "each table is what it would be if no later bulletin existed" (issues: Issues, now: u8) {
   today = date_at(Int(now) % 12).plus_days(each(-1, 0)) else panic("that's a date")
   var then = copy issues[..]
