@@ -1,7 +1,9 @@
 # Notes
 
 ## Open questions
-None.
+- Should an `unplaceable` L footnote be placed if its week is later revised down to 0? The week
+  had cases when the L was printed, so today the L stays unassigned and the week is `reported` as 0.
+  That comes close to breaking rule 12.
 
 ## Rules that must always hold
 1. My snapshot never uses a bulletin that was published after its date, nor a corrected copy
@@ -21,6 +23,7 @@ None.
 9. A revision of last year never changes this year's counts, and never counts as new cases.
 10. No table mixes two issues of one week's bulletin.
 11. The names of my files never decide which issue is used.
+12. A week with a late report never looks as if it reported zero on time.
 
 ## Other rules
 - After weeks with no total, a rise is the new week's only if each of those weeks has an L or an N
@@ -32,9 +35,11 @@ None.
   cases, is `unexplained` too, and its week is `unseparated` unless it's marked N. A total that
   doesn't move in between is still a report of zero.
 - A footnote is unassigned if it revises a week with no count, would make a count negative, or is a
-  late report for a week that was already reported.
+  late report for a week that has cases or is `unseparated`.
 - An N footnote for a week that looked reported makes it `no_report` from then on. Any cases that it
   had are unassigned, it no longer counts in the delays, and an L footnote can fill it.
+- In either table, an L footnote for a week whose count stands at 0 acts as an N and then that L,
+  even if the L is for 0 or the week was revised down to 0.
 - A district that a bulletin leaves out of its own table is treated as having sent nothing. Leaving
   it out of last year's table says nothing.
 - A row in last year's table lists its district in last year only, even if that year has no

@@ -74,7 +74,8 @@ come after its own, with the status `last_year`.
 **`changes`** lists each change in a total, with its bulletin and its week. The kinds `new`, `late`
 and `revised` go to that week. The rest are unassigned: `undated` footnotes, `unplaceable` ones that
 don't fit their week, `unexplained` rises or falls, and `retracted` counts, whose week a later
-footnote said had no report. A revision of last year is listed under that year.
+footnote said had no report. An L footnote says that of a week whose count is 0. A revision of
+last year is listed under that year.
 
 **`delays`** shows how late the cases appeared, as in `tmp/main delays tmp/measles`:
 
@@ -148,7 +149,8 @@ The numbers behind `snapshot`, `changes` and `delays`:
   either table. A copy's totals stand in its week's place.
 - A week is `reported` or `unseparated` exactly when a bulletin shows a report for it that no later
   N footnote denies. So `..` is never read as a zero, nor a zero as a failure to report. But a total
-  that's printed again unchanged counts as a report of zero, and a later L footnote doesn't undo it.
+  that's printed again unchanged counts as a report of zero, until an N or an L footnote says otherwise.
+- An L footnote gives its count to a week that has no report or stands at zero, and to no other.
 - A week is `no_bulletin` exactly when its bulletin is missing and no late report has filled it.
 - A week's count is its report plus each revision that fits, and is never negative. A footnote's
   cases are never counted as new, and an earlier week changes only if a footnote names it.

@@ -350,6 +350,8 @@ fn Ledger.apply(edit self, bulletin: Bulletin, footnote: Footnote) {
     }
     :undated(cases) => (Kind.undated, Int(cases))
     :late(number, cases) => {
+      // The footnote says that the week had no count, so a zero there wasn't a report.
+      if @figures[number - 1] == :reported(0) { @retract(number) }
       if @figures[number - 1] is :no_report | :no_bulletin {
         @figures[number - 1] = :reported(cases)
         (Kind.late, Int(cases))

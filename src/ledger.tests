@@ -62,6 +62,16 @@ test "a footnote that a week had no report takes back what looked like one" {
   expect outcome(["3", "lost", "8; N W02"]) == "3 no_bulletin unseparated | 5"
 }
 
+test "a late report for a week at zero acts as an N footnote and then an L, in either table" {
+  expect outcome(["4", "4", "12; L W02 5"]) == "4 5 3 | 0"
+  expect outcome(["4", "4"], ["9; L W02 5"]) == "4 5 | 0"
+  expect outcome(["4", "lost", "4", "10; L W03 5"]) == "4 no_bulletin unseparated 1 | 5"
+
+  changes = ledger_of(["3", "0; R W01 -3", "0; L W01 0"], ["2; L W01 2"]).changes
+  expect changes.filter(change => change.week == 1).map(change => "{change.kind} {change.cases}")
+    == ["retracted 3", "retracted -3", "retracted 0", "late 2"]
+}
+
 test "after a silence, the rise is split only if every silent week has a footnote" {
   expect outcome(["3", "..", "13; L W02 4"]) == "3 4 6 | 0"
   expect outcome(["3", "..", "13; N W02", "15; L W02 2"]) == "3 2 10 0 | 0"
