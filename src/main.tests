@@ -384,6 +384,63 @@ test "delays counts across the new year" with scenarios {
   })
 }
 
+test "a reprinted revision is applied once, and only totals lists it again" with scenarios {
+  with_tool(() => {
+    heading = "Revised totals for 2025"
+    for (week, published, rows, footnotes) in [
+      ("2025-W50", "2025-12-18", "Ashford  500\nBrook End  20\nCarrow  30", ""),
+      ("2025-W51", "2025-12-25", "Ashford  510\nBrook End  22\nCarrow  35", ""),
+      ("2025-W52", "2026-01-01", "Ashford  520\nBrook End  26\nCarrow  36", ""),
+      (
+        "2026-W01",
+        "2026-01-08",
+        "Ashford  1\n{heading}\nAshford  523  a\nBrook End  29  a\nCarrow  36  b,c",
+        "a  R W52 +3\nb  R W51 -1\nc  R W52 +1",
+      ),
+      (
+        "2026-W02",
+        "2026-01-15",
+        "Ashford  3\n{heading}\nCarrow  36  a,b\nBrook End  32  c\nAshford  523  c",
+        "a  R W51 -1\nb  R W52 +1\nc  R W52 +3",
+      ),
+      ("2026-W03", "2026-01-22", "Ashford  6", ""),
+      (
+        "2026-W04",
+        "2026-01-29",
+        "Ashford  10\n{heading}\nAshford  523  a\nBrook End  32  a",
+        "a  R W52 +3",
+      ),
+    ] {
+      write_file("b/{week}.txt", printed(week, published, rows, footnotes))
+    }
+
+    expect run_command("changes b") == prints("""
+      year,district,bulletin,published,kind,week,cases
+      2025,Ashford,2025-W50,2025-12-18,unexplained,,500
+      2025,Ashford,2025-W51,2025-12-25,new,51,10
+      2025,Ashford,2025-W52,2026-01-01,new,52,10
+      2025,Ashford,2026-W01,2026-01-08,revised,52,3
+      2025,Brook End,2025-W50,2025-12-18,unexplained,,20
+      2025,Brook End,2025-W51,2025-12-25,new,51,2
+      2025,Brook End,2025-W52,2026-01-01,new,52,4
+      2025,Brook End,2026-W01,2026-01-08,revised,52,3
+      2025,Brook End,2026-W02,2026-01-15,revised,52,3
+      2025,Carrow,2025-W50,2025-12-18,unexplained,,30
+      2025,Carrow,2025-W51,2025-12-25,new,51,5
+      2025,Carrow,2025-W52,2026-01-01,new,52,1
+      2025,Carrow,2026-W01,2026-01-08,revised,51,-1
+      2025,Carrow,2026-W01,2026-01-08,revised,52,1
+      2025,Carrow,2026-W02,2026-01-15,revised,51,-1
+      2025,Carrow,2026-W02,2026-01-15,revised,52,1
+      2026,Ashford,2026-W01,2026-01-08,new,1,1
+      2026,Ashford,2026-W02,2026-01-15,new,2,2
+      2026,Ashford,2026-W03,2026-01-22,new,3,3
+      2026,Ashford,2026-W04,2026-01-29,new,4,4
+      """)
+    expect run_command("totals b").stdout.count("Ashford,last_year,523\n") == 3
+  })
+}
+
 test "a revision gives rows to a year whose bulletins are all missing" with scenarios {
   with_tool(() => {
     rows = "Ashford  9  a\nCarrow  ..\nRevised totals for 2025\nCarrow  20  b,a"
