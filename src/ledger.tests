@@ -226,3 +226,49 @@ test "a week gets its true count, or none if its total or the one before was pri
 
   expect ledger_of(items.map(item => item[..])).figures == expected
 }
+
+// A true revision of last year's first two weeks, and the bulletins after it that add nothing.
+type Shift = Int where -2 <= it <= 2
+type Echo = same | reordered | unlisted | lost
+type Echoes = List<Echo> where it.size <= 3
+type TrueRevision { first: Shift?, second: Shift?, undated: Shift?, echoes: Echoes }
+type TrueRevisions = List<TrueRevision> where it.size <= 6
+
+test "each revision of last year counts once, however often it's printed" (
+  revisions: TrueRevisions,
+) {
+  var items = List<Text>(), once = List<Text>(), counts = [20, 20, 0]
+  for revision in revisions {
+    had = counts.sum()
+    var codes = List<Text>()
+    for at, (code, shift) in [
+      ("R W01", revision.first),
+      ("R W02", revision.second),
+      ("U", revision.undated),
+    ] {
+      cases = shift else continue
+      counts[at] += cases
+      codes.push("; {code} {if cases < 0 { "" } else { "+" }}{cases}")
+    }
+
+    row = "{counts.sum()}{codes.join("")}"
+    items.push(row)
+    once.push(row)
+
+    // No total could tell a reprint of this one from a new revision.
+    if counts.sum() == had { continue }
+    for echo in revision.echoes {
+      once.push("unlisted")
+      items.push(match echo {
+        :same => row
+        :reordered => "{counts.sum()}{codes.reversed().join("")}"
+        :unlisted | :lost => echo.name
+      })
+    }
+  }
+
+  (weeks, printed_rows) = (["20", "40"], items.map(item => item[..]))
+  expect outcome(weeks, printed_rows) == "{counts[0]} {counts[1]} | {counts[2]}"
+  expect ledger_of(weeks, printed_rows).changes
+    == ledger_of(weeks, once.map(item => item[..])).changes
+}

@@ -200,6 +200,21 @@ spec fn week_standing(district: Str, bulletins: [Bulletin], number: Int) -> Stan
   own_standing(row, last.week.number, total, since, is_any_lost, has_fallen)
 }
 
+spec fn last_revised_row(district: Str, next_year: [Bulletin]) -> Row? {
+  last = next_year.last() else return none
+  last.last_year_row(district) else last_revised_row(district, next_year[..next_year.size - 1])
+}
+
+// Whether a row has the same total and footnotes as the one before, and their cases aren't 0.
+spec fn reprints(row: Row?, previous: Row?) -> Bool {
+  row is some(second)
+    and previous is some(first)
+    and second.total == first.total
+    and (every note in first.footnotes { second.footnotes.has(note) })
+    and (every note in second.footnotes { first.footnotes.has(note) })
+    and second.footnotes.sum(note => footnoted_cases(note)) != 0
+}
+
 // What the year's own bulletins said of a week, with each of next year's corrections.
 spec fn latest_standing(
   district: Str,
@@ -208,8 +223,11 @@ spec fn latest_standing(
   number: Int,
 ) -> Standing {
   last = next_year.last() else return week_standing(district, bulletins, number)
-  was = latest_standing(district, bulletins, next_year[..next_year.size - 1], number)
-  corrected_by_row(was, number, last.last_year_row(district))
+  earlier = next_year[..next_year.size - 1]
+  was = latest_standing(district, bulletins, earlier, number)
+  row = last.last_year_row(district)
+  if reprints(row, last_revised_row(district, earlier)) { return was }
+  corrected_by_row(was, number, row)
 }
 
 // A week that the ledger hasn't reached has no bulletin yet.
