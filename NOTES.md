@@ -45,6 +45,9 @@
 - A row in last year's table lists its district in last year only, even if that year has no
   bulletin. Its footnotes act on last year's weeks by the rules above. Whatever else has changed
   since the district's previous total for that year, or 0, is `unexplained`.
+- Such a row is a reprint if it has the same total and footnotes, whatever their marks and order, as
+  the district's previous revised row for that year, unless their cases add up to 0. A reprint
+  changes nothing, and only `totals` lists it.
 - A district with no total yet for a year, in either table, has no `unassigned` row.
 - A bulletin is refused if it's dated before its week was over, or before an earlier week's.
 - It's also refused if it has a footnote that no row uses, a row with two footnotes for one week or

@@ -40,7 +40,9 @@ A bulletin may revise last year in a second table, between its rows and its foot
     Brook End    14  c
 
 Each row restates a district's whole total for last year, and its footnotes name that year's weeks.
-Any change that they don't explain is unassigned. A revision counts from its bulletin's date.
+Any change that they don't explain is unassigned. A revision counts from its bulletin's date. A
+row with the same total and footnotes as the district's previous revised row for that year is a
+reprint, whatever the marks and their order. It changes nothing, and only `totals` lists it.
 
 A corrected copy of a bulletin can sit in the folder beside the first issue, or without it. It
 repeats that issue's week and date, and adds the later day that it came out:
@@ -115,6 +117,9 @@ this run made.
   may already have held those 4 cases.
 - Only the first rise after an unexplained fall is held back. Totals of 40, 0, 0, 20 and 52 give
   week 3 a count of 0 and week 5 one of 32, though the total may have been too low until then.
+- Only a reprint of a whole revised row is recognized, and not if its footnotes' cases add up to 0,
+  since the total can't show whether those are new. Any other repeated footnote is applied again, in
+  either table. Totals of 4, 14 and 23, the last two with `R W01 +3`, give 10, 7 and 6.
 - A new spelling is a new district, whose first total is unassigned, so the year's cases so far are
   under both names. A district has rows only in a year whose bulletins list it, or for which the
   next year's revise its total.
@@ -154,7 +159,8 @@ The numbers behind `snapshot`, `changes` and `delays`:
 - A week is `no_bulletin` exactly when its bulletin is missing and no late report has filled it.
 - A week's count is its report plus each revision that fits, and is never negative. A footnote's
   cases are never counted as new, and an earlier week changes only if a footnote names it.
-- A revised total for last year is never counted as new, and changes none of this year's counts.
+- A revised total for last year is never counted as new, and changes none of this year's counts. A
+  reprint of one changes no week.
 - When a district reports on time, the week's count is the change in its total, less the footnotes'
   cases. The week is `unseparated` instead in just four cases:
   - That would be negative.
@@ -190,6 +196,7 @@ The main generated tests are these:
   the new year too.
 - Years with known counts are printed with unexplained silences and missing bulletins, and every
   count that's given has to be the true one. So too with totals that are printed too low.
+- Known revisions of last year are printed several times, and each has to count once.
 - Bulletins are drawn at random, and the printed tables have to add up, agree with each other, and
   show nothing of a later bulletin. Taking out a year's revised totals may change only the year
   before.

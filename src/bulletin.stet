@@ -19,6 +19,15 @@ pub fn Footnote.week(self) -> WeekNumber? {
   }
 }
 
+// What the footnote adds to the total that it's marked on.
+pub fn Footnote.cases(self) -> Amount {
+  match self {
+    :late(_, cases) => cases
+    :revised(_, cases) | :undated(cases) => cases
+    :still_missing(_) => 0
+  }
+}
+
 // A district's total for the year so far, and the footnotes that are marked on it.
 pub data Row { total: Count, footnotes: List<Footnote> = [] }
 

@@ -102,7 +102,17 @@ pub fn Ledger.of(
 
   prove ledger.figures.size == (bulletins.last()?.week.number else 0)
   ledger.figures.grow_to(last_week, :no_bulletin)
+  var previous: Row? = none
   for at, bulletin in next_year {
+    invariant previous == last_revised_row(district, next_year[..at])
+    invariant ledger.has_total == has_any_total(district, bulletins, next_year[..at])
+    invariant if previous is some(row) { ledger.has_total and ledger.total == row.total }
+    invariant every number in 1..=last_week {
+      if previous is some(row) and accounts_for(row.footnotes, number) {
+        was_reported(ledger.figures[number - 1]) == not has_denial(row.footnotes, number)
+      }
+    }
+
     invariant ledger.year == year and ledger.figures.size == last_week
     invariant ledger.total == latest_total(district, bulletins, next_year[..at])
     invariant every number in 1..=last_week {
@@ -115,10 +125,23 @@ pub fn Ledger.of(
         == latest_word_is_report(district, bulletins, next_year[..at], number)
     }
 
-    if bulletin.last_year_row(district) is some(row) { ledger.revise(bulletin, row) }
+    row = bulletin.last_year_row(district) else continue
+    if not is_reprint(row, previous) { ledger.revise(bulletin, row) }
+    previous = row
   }
 
   ledger
+}
+
+// Footnotes whose cases add up to 0 are taken as new, since the total can't show that they aren't.
+fn is_reprint(row: Row, previous: Row?) -> Bool {
+  claim result == reprints(row, previous)
+
+  earlier = previous else return false
+  row.total == earlier.total
+    and row.footnotes.all(note => earlier.footnotes.has(note))
+    and earlier.footnotes.all(note => row.footnotes.has(note))
+    and row.footnotes.sum(note => Int(note.cases())) != 0
 }
 
 // Takes a row from next year's table of revised totals, which has no week of its own.

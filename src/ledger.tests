@@ -152,6 +152,16 @@ test "what a revised total's footnotes don't explain goes to no week" {
     == ["new 3", "unexplained 2", "unexplained -1"]
 }
 
+test "only a row that's just like the district's previous revised one is a reprint" {
+  expect outcome(["3", ".."], ["7; L W02 4", "7; L W02 4"]) == "3 4 | 0"
+  expect outcome(["3"], ["9; R W01 +2", "9; R W01 +2"]) == "5 | 4"
+  expect outcome(["3"], ["5; R W01 +2", "5", "5; R W01 +2"]) == "7 | -2"
+  expect outcome(["3"], ["6; R W01 +2; U +1", "6; R W01 +2"]) == "7 | -1"
+  expect outcome(["3"], ["5; R W01 +2", "5; R W01 +2; U +1"]) == "7 | -2"
+  expect outcome(["3", "5; R W01 +2"], ["5; R W01 +2"]) == "7 0 | -2"
+  expect outcome(["3", "5; R W01 +2", "5; R W01 +2"]) == "7 0 unseparated | -2"
+}
+
 test "a revised total of zero is a total, and being left out is none" {
   expect ledger_of([".."], ["0"]).has_total
   expect not ledger_of([".."], ["unlisted"]).has_total
