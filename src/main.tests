@@ -553,6 +553,63 @@ test "every table has the misprint until the day that the copy came out" with sc
   })
 }
 
+test "a week is unseparated if its footnotes contradict a copy that came out later" with scenarios {
+  with_tool(() => {
+    write_weeks([
+      ("Ashford  4\nBrook End  4\nCarrow  4\nDale  4", ""),
+      ("Ashford  70\nBrook End  ..\nCarrow  ..\nDale  11", ""),
+      (
+        "Ashford  20  a\nBrook End  13  b\nCarrow  20  c\nDale  23  d",
+        "a  R W02 -59\nb  N W02\nc  L W02 7\nd  R W02 +3",
+      ),
+    ])
+
+    rows = "Ashford  11\nBrook End  11\nCarrow  11\nDale  11"
+    write_file(
+      "b/2026-W02-copy.txt",
+      reissued("2026-01-27", printed("2026-W02", "2026-01-15", rows)),
+    )
+    expect run_command("snapshot b") == prints("""
+      year,district,week,status,cases
+      2026,Ashford,1,reported,4
+      2026,Ashford,2,reported,7
+      2026,Ashford,3,unseparated,
+      2026,Ashford,,unassigned,9
+      2026,Brook End,1,reported,4
+      2026,Brook End,2,no_report,
+      2026,Brook End,3,unseparated,
+      2026,Brook End,,unassigned,9
+      2026,Carrow,1,reported,4
+      2026,Carrow,2,reported,7
+      2026,Carrow,3,unseparated,
+      2026,Carrow,,unassigned,9
+      2026,Dale,1,reported,4
+      2026,Dale,2,reported,10
+      2026,Dale,3,reported,9
+      2026,Dale,,unassigned,0
+      """)
+    expect run_command("snapshot b --as-of 2026-01-26") == prints("""
+      year,district,week,status,cases
+      2026,Ashford,1,reported,4
+      2026,Ashford,2,reported,7
+      2026,Ashford,3,reported,9
+      2026,Ashford,,unassigned,0
+      2026,Brook End,1,reported,4
+      2026,Brook End,2,no_report,
+      2026,Brook End,3,reported,9
+      2026,Brook End,,unassigned,0
+      2026,Carrow,1,reported,4
+      2026,Carrow,2,reported,7
+      2026,Carrow,3,reported,9
+      2026,Carrow,,unassigned,0
+      2026,Dale,1,reported,4
+      2026,Dale,2,reported,10
+      2026,Dale,3,reported,9
+      2026,Dale,,unassigned,0
+      """)
+  })
+}
+
 test "the latest copy wins whole, and needs no first issue" with scenarios {
   with_tool(() => {
     for (name, day, rows, late) in [
