@@ -198,8 +198,15 @@ fn Ledger.post(edit self, bulletin: Bulletin, row: Row?) {
     standing_at(old @figures, number) is :no_bulletin
   }
 
-  claim standing(@figures[@figures.size - 1])
-    == own_standing(row, bulletin.week.number, old @total, since, is_any_lost, old @has_fallen)
+  claim standing(@figures[@figures.size - 1]) == own_standing(
+    row,
+    bulletin.week.number,
+    old @total,
+    since,
+    is_any_lost,
+    old @has_fallen,
+    false,
+  )
   claim @total_week == if row is none { old @total_week } else { bulletin.week.number }
   spec rise = if row is some(printed) { rise_from(old @total, printed) } else { 0 }
   claim @has_fallen == (rise < 0 or (rise == 0 and old @has_fallen))

@@ -131,8 +131,27 @@ spec fn last_move_is_fall(district: Str, bulletins: [Bulletin]) -> Bool {
   rise < 0 or (rise == 0 and last_move_is_fall(district, earlier))
 }
 
+// Whether a footnote can't be right if its week had this standing.
+spec fn contradicts(footnote: Footnote, was: Standing) -> Bool {
+  was is :reported(had) and match footnote {
+    :late(_, _) | :still_missing(_) => had > 0
+    :revised(_, cases) => had + cases < 0
+    :undated(_) => false
+  }
+}
+
+// Whether `earlier` has a copy for week `number` that came out on a later day than `bulletin`.
+spec fn has_later_copy(earlier: [Bulletin], number: Int, bulletin: Bulletin) -> Bool {
+  any other in earlier {
+    other.week.number == number
+      and other.reissued is some(day)
+      and day > (bulletin.reissued else bulletin.published)
+  }
+}
+
 // What a row says of its own week. The district's previous total was `total`, in week `since`, and
-// `is_any_lost` says whether a bulletin is missing between the two.
+// `is_any_lost` says whether a bulletin is missing between the two. A row `is_outdated` if one of
+// its footnotes contradicts a later copy.
 spec fn own_standing(
   row: Row?,
   current: WeekNumber,
@@ -140,10 +159,11 @@ spec fn own_standing(
   since: Int,
   is_any_lost: Bool,
   has_fallen: Bool,
+  is_outdated: Bool,
 ) -> Standing {
   printed = row else return :no_report
   if printed.footnotes.has(:still_missing(current)) { return :no_report }
-  if is_any_lost { return :unseparated }
+  if is_any_lost or is_outdated { return :unseparated }
 
   rise = rise_from(total, printed)
   is_all_its_own = not has_fallen
@@ -197,7 +217,13 @@ spec fn week_standing(district: Str, bulletins: [Bulletin], number: Int) -> Stan
   is_any_lost = any between in since + 1..number { not has_week(earlier, between) }
   total = last_printed_total(district, earlier)
   has_fallen = last_move_is_fall(district, earlier)
-  own_standing(row, last.week.number, total, since, is_any_lost, has_fallen)
+  is_outdated = row is some(printed) and any note in printed.footnotes {
+    note.week() is some(named)
+      and has_later_copy(earlier, named, last)
+      and contradicts(note, week_standing(district, earlier, named))
+  }
+
+  own_standing(row, last.week.number, total, since, is_any_lost, has_fallen, is_outdated)
 }
 
 spec fn last_revised_row(district: Str, next_year: [Bulletin]) -> Row? {

@@ -280,6 +280,55 @@ test "issues are refused exactly when two for one week clash, and that week is n
   expect clashing.is_empty()
 }
 
+// What a first issue got wrong. One that's too high is so by more than the week's true count.
+type Mistake = too_high(Few) | left_out | left_out_for_good
+type TrueCounts = List<Few> where 2 <= it.size <= 8
+type Days = Int where 1 <= it <= 16
+
+test "keeping a corrected copy puts a wrong count on no week" (
+  drawn: TrueCounts,
+  slot: u8,
+  mistake: Mistake,
+  days_later: Days,
+) {
+  at = Int(slot) % (drawn.size - 1)
+  var counts = drawn.map(cases => Int(cases))
+  counts[at] += 1
+  (misprint, footnote, omitted) = match mistake {
+    :too_high(extra) => {
+      excess = counts[at] + extra + 1
+      ("{counts[..at + 1].sum() + excess}", "R W0{at + 1} -{excess}", 0)
+    }
+    :left_out => ("..", "L W0{at + 1} {counts[at]}", 0)
+    :left_out_for_good => ("..", "N W0{at + 1}", counts[at])
+  }
+
+  // The next bulletin builds on the copy if that's out in time, and otherwise on the first issue.
+  is_copy_late = days_later > 7
+  var archive = Archive.new(none)
+  for index in 0..counts.size {
+    week = Week.of(2026, index + 1) else panic("that's a week")
+    published = week.sunday.plus_days(1) else panic("that's a date")
+    total = counts[..index + 1].sum() - if index > at and is_copy_late { omitted } else { 0 }
+    text = if index == at + 1 and is_copy_late {
+      printed("{week}", "{published}", "north  {total}  a", "a  {footnote}")
+    } else {
+      printed("{week}", "{published}", "north  {total}")
+    }
+
+    if index == at {
+      archive.add(printed("{week}", "{published}", "north  {misprint}"))
+      archive.add(reissued("{published.plus_days(days_later) else panic("that's a date")}", text))
+    } else {
+      archive.add(text)
+    }
+  }
+
+  for index, figure in accounts(archive)[0].ledger.figures {
+    expect figure == :reported(counts[index]) or (figure.cases() is none and is_copy_late)
+  }
+}
+
 type Sparse {
   years_on: Few,
   weeks_from_end: u8,
