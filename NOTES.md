@@ -4,6 +4,9 @@
 - Should an `unplaceable` L footnote be placed if its week is later revised down to 0? The week
   had cases when the L was printed, so today the L stays unassigned and the week is `reported` as 0.
   That comes close to breaking rule 12.
+- Can a footnote contradict a later copy whose week is `unseparated`? Today it can't, since the week
+  has no count. So if week 1's bulletin is missing, week 2's copy says 11 and week 3, which came out
+  before it, has 20 with `R W02 -59`, week 3 is still `reported` as 68.
 
 ## Rules that must always hold
 1. My snapshot never uses a bulletin that was published after its date, nor a corrected copy
@@ -62,6 +65,10 @@
   `Published:` date on. Any other fault in a copy, or a clash with another issue, stops only those
   from the day that it was reissued.
 - Until a copy's `Reissued:` date, its week's bulletin is missing if no earlier issue is there.
+- A row's own week is `unseparated`, unless it's marked N, if one of its footnotes contradicts the
+  count of a week whose copy came out on a later day than the row's own issue. To contradict is to
+  be an L or an N for a week that has cases, or an R that would make its count negative. The
+  footnote itself acts as any other does.
 - Two issues of a week that clash are refused even if a later copy replaces both.
 - The .txt may be in capitals. A subfolder whose name ends that way is an error.
 - A date by which nothing had been published is an error, and not an empty table.

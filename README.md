@@ -57,6 +57,10 @@ It keeps its week's place, and the `published` column, the delays and the check 
 in order go by `Published:`. A replaced issue is still checked. Two issues for a week are refused if
 their `Published:` dates differ, if they have the same `Reissued:` date, or if neither has one.
 
+A bulletin that came out on an earlier day than a copy may have a footnote that contradicts the
+count of the copy's week: an L or an N for a week that has cases, or an R that would make it
+negative. That row wasn't built on the copy, so its own week is `unseparated`, unless it's marked N.
+
 **`snapshot`** lists weekly counts. A district's `cases` for a year add up to the latest total
 printed for that year, in either table. The latest year in use ends at its latest bulletin, and each
 earlier one runs to its last ISO week, 52 or 53. But a year with no bulletin and no revision lists
@@ -129,8 +133,9 @@ this run made.
   `R W52 +1` on January's own row is refused, which stops every table from its date on.
 - A case that only a corrected copy has looks prompter in the delays than it was, since they go by
   `Published:`.
-- Later bulletins are taken to build on a copy's totals, even those that came out before it. If one
-  carried the misprint on, the difference is read as a change in that bulletin.
+- Without a footnote that contradicts a copy's count, later bulletins are still taken to build on
+  its totals, even those that came out before it. If one carried the misprint on, the difference is
+  read as a change in that bulletin. An `unseparated` week has no count to contradict.
 
 ## What's proved
 Which bulletins a table uses:
@@ -162,11 +167,12 @@ The numbers behind `snapshot`, `changes` and `delays`:
 - A revised total for last year is never counted as new, and changes none of this year's counts. A
   reprint of one changes no week.
 - When a district reports on time, the week's count is the change in its total, less the footnotes'
-  cases. The week is `unseparated` instead in just four cases:
+  cases. The week is `unseparated` instead in just five cases:
   - That would be negative.
   - It's above zero, and follows a week with no total for which the row has no L or N footnote.
   - It's the year's first rise since an unexplained fall.
   - A bulletin since the district's last total is missing.
+  - One of the row's footnotes contradicts the count of a week whose copy came out on a later day.
 - The changes that are assigned to a week add up to its count, and the others to what's unassigned.
 
 What `write` does to your files:
@@ -195,7 +201,8 @@ The main generated tests are these:
 - Python prints bulletins from generated reports, and the snapshots have to give those back, across
   the new year too.
 - Years with known counts are printed with unexplained silences and missing bulletins, and every
-  count that's given has to be the true one. So too with totals that are printed too low.
+  count that's given has to be the true one. So too with totals that are printed too low, and with a
+  mistake that both a footnote and a corrected copy mend.
 - Known revisions of last year are printed several times, and each has to count once.
 - Bulletins are drawn at random, and the printed tables have to add up, agree with each other, and
   show nothing of a later bulletin. Taking out a year's revised totals may change only the year

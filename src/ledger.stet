@@ -97,7 +97,7 @@ pub fn Ledger.of(
         == last_word_is_report(district, bulletins[..at], number)
     }
 
-    ledger.post(bulletin, bulletin.row(district))
+    ledger.post(bulletin, bulletin.row(district), bulletins[..at])
   }
 
   prove ledger.figures.size == (bulletins.last()?.week.number else 0)
@@ -179,7 +179,8 @@ fn Ledger.revise(edit self, bulletin: Bulletin, row: Row) {
   @has_total = true
 }
 
-fn Ledger.post(edit self, bulletin: Bulletin, row: Row?) {
+// `earlier` are the bulletins that have been posted so far.
+fn Ledger.post(edit self, bulletin: Bulletin, row: Row?, earlier: [Bulletin]) {
   proved require bulletin.week.year == @year and @figures.size < bulletin.week.number
   proved require row_looks_back(row, bulletin.week.number) and names_weeks_once(row)
   claim @figures.size == bulletin.week.number
@@ -198,6 +199,8 @@ fn Ledger.post(edit self, bulletin: Bulletin, row: Row?) {
     standing_at(old @figures, number) is :no_bulletin
   }
 
+  spec is_outdated =
+    row is some(printed) and is_outdated_by(earlier, old @figures, printed, bulletin)
   claim standing(@figures[@figures.size - 1]) == own_standing(
     row,
     bulletin.week.number,
@@ -205,8 +208,9 @@ fn Ledger.post(edit self, bulletin: Bulletin, row: Row?) {
     since,
     is_any_lost,
     old @has_fallen,
-    false,
+    is_outdated,
   )
+
   claim @total_week == if row is none { old @total_week } else { bulletin.week.number }
   spec rise = if row is some(printed) { rise_from(old @total, printed) } else { 0 }
   claim @has_fallen == (rise < 0 or (rise == 0 and old @has_fallen))
@@ -251,9 +255,17 @@ fn Ledger.post(edit self, bulletin: Bulletin, row: Row?) {
 
   current = bulletin.week.number
   gap = @gap_before(current, printed.footnotes)
+  is_in_doubt = @contradicts_later_copy(printed, bulletin, earlier)
   @apply_all(bulletin, printed.footnotes)
   rest = printed.total - @total
-  figure = own_figure(rest, gap, @has_fallen, printed.footnotes.has(:still_missing(current)))
+  figure = if printed.footnotes.has(:still_missing(current)) {
+    Figure.no_report
+  } else if is_in_doubt {
+    Figure.unseparated
+  } else {
+    own_figure(rest, gap, @has_fallen)
+  }
+
   @figures.push(figure)
   @total += rest
   if figure is :reported(_) {
@@ -266,6 +278,20 @@ fn Ledger.post(edit self, bulletin: Bulletin, row: Row?) {
 
   @has_total = true
   @total_week = current
+}
+
+// Such a row wasn't built on the copy, so the change in its total means nothing.
+fn Ledger.contradicts_later_copy(self, row: Row, bulletin: Bulletin, earlier: [Bulletin]) -> Bool {
+  claim result == is_outdated_by(earlier, @figures, row, bulletin)
+
+  row.footnotes.any(note => {
+    number = note.week() else return false
+    had = @figures.get(number - 1)?.cases() else return false
+    is_contradiction = if note is :revised(_, cases) { had + cases < 0 } else { had > 0 }
+    is_contradiction and earlier.any(other => {
+      other.week.number == number and other.reissued is some(day) and day > bulletin.issued()
+    })
+  })
 }
 
 // What lies between a district's previous total and this one.
@@ -296,10 +322,9 @@ fn Ledger.gap_before(self, current: WeekNumber, footnotes: [Footnote]) -> Gap {
   gap
 }
 
-// Decides the bulletin's own week, given the change in the total that no footnote explains. A
-// total that fell may have been too low, so the next rise may only be making that up.
-fn own_figure(rest: Int, gap: Gap, has_fallen: Bool, is_still_missing: Bool) -> Figure {
-  if is_still_missing { return :no_report }
+// What the change in the total that no footnote explains says of the bulletin's own week. A total
+// that fell may have been too low, so the next rise may only be making that up.
+fn own_figure(rest: Int, gap: Gap, has_fallen: Bool) -> Figure {
   match gap {
     :accounted_for | :silent_weeks if rest == 0 => :reported(0)
     :accounted_for if rest > 0 and not has_fallen => :reported(rest)

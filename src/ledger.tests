@@ -1,11 +1,13 @@
-import ./samples { printed }
+import ./samples { printed, reissued }
 
 // Each item is one week's total and footnote codes, as in "9; R W01 +2", or "lost" or "unlisted".
+// All are published on January 8, and an item that ends as in " on 09" is a copy from that day.
 fn bulletins_of(year: Int, heading: Str, weeks: [Str]) -> List<Bulletin> {
   var bulletins = List<Bulletin>()
   for index, item in weeks {
     if item == "lost" { continue }
-    parts = item.split_text("; ").list()
+    (entry, copied_on) = item.cut_text(" on ")
+    parts = entry.split_text("; ").list()
     var marks = List<Text>(), footnotes = ""
     for at, code in parts[1..] {
       marks.push("m{at}")
@@ -14,7 +16,8 @@ fn bulletins_of(year: Int, heading: Str, weeks: [Str]) -> List<Bulletin> {
 
     row = if item == "unlisted" { "" } else { "{heading}\nA  {parts[0]}  {marks.join(",")}" }
     text = printed("{year}-W{(index + 1).zero_pad(2)}", "{year + 1}-01-08", row, footnotes)
-    bulletins.push(bulletin.parse(text))
+    issue = if copied_on is some(day) { reissued("{year + 1}-01-{day}", text) } else { text }
+    bulletins.push(bulletin.parse(issue))
   }
 
   bulletins
@@ -102,6 +105,24 @@ test "any unexplained fall holds back the next rise, and only that one" {
   expect outcome(["5", "lost", "3", "9", "10"]) == "5 no_bulletin unseparated unseparated 1 | 4"
   expect outcome(["5", "6; R W01 +3", "9", "10"]) == "8 unseparated unseparated 1 | 1"
   expect outcome(["5", "3", "3; R W01 -1", "5"]) == "4 unseparated unseparated 2 | -1"
+}
+
+test "a footnote puts its row in doubt only if it contradicts a copy from a later day" {
+  expect outcome(["7 on 10", "9; R W01 -8{each("", " on 09")}"]) == "7 unseparated | 2"
+  expect outcome(["7 on 10", "9; R W01 -8 on {each(10, 11)}"]) == "7 10 | -8"
+  expect outcome(["7 on 10", "9; R W01 -7"]) == "0 9 | 0"
+  expect outcome(["7 on 10", "9; U -8"]) == "7 10 | -8"
+  expect outcome(["0 on 10", "9; L W01 4"]) == "4 5 | 0"
+  expect outcome(["0 on 10", "9; N W01"]) == "no_report 9 | 0"
+  expect outcome([".. on 10", "9; L W01 4"]) == "4 5 | 0"
+  expect outcome(["7", "8 on 10", "9; R W01 -8"]) == "7 1 9 | -8"
+}
+
+test "a row that's in doubt has no count, whatever its total, unless it's marked N" {
+  expect outcome(["7 on 10", "14; L W01 7", "15"]) == "7 unseparated 1 | 7"
+  expect outcome(["7 on 10", "8", "9; N W01"]) == "no_report 1 unseparated | 8"
+  expect outcome(["7 on 10", "9; L W01 1; N W02"]) == "7 no_report | 2"
+  expect outcome(["7 on 10", "2; N W01", "5", "6"]) == "no_report unseparated unseparated 1 | 5"
 }
 
 test "each change is listed with its kind and its week" {

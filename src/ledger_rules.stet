@@ -149,6 +149,19 @@ spec fn has_later_copy(earlier: [Bulletin], number: Int, bulletin: Bulletin) -> 
   }
 }
 
+spec fn is_outdated_by(
+  earlier: [Bulletin],
+  figures: [Figure],
+  row: Row,
+  bulletin: Bulletin,
+) -> Bool {
+  any note in row.footnotes {
+    note.week() is some(named)
+      and has_later_copy(earlier, named, bulletin)
+      and contradicts(note, standing_at(figures, named))
+  }
+}
+
 // What a row says of its own week. The district's previous total was `total`, in week `since`, and
 // `is_any_lost` says whether a bulletin is missing between the two. A row `is_outdated` if one of
 // its footnotes contradicts a later copy.

@@ -235,7 +235,18 @@ fn all_tables(archive: Archive) -> List<Text> {
   [weekly_counts(archive), reporting_delays(archive), changes(archive), totals(archive)]
 }
 
-test "each table is what it would be with only each week's latest issue so far, as a first issue" (
+// Whether a row has a footnote for a week whose issue came out after the row's.
+fn names_a_later_copy(archive: Archive) -> Bool {
+  archive.bulletins.any(own => archive.bulletins.any(other => {
+    other.week.year == own.week.year
+      and other.issued() > own.issued()
+      and own.rows.any((_, row) => {
+        row is some(listed) and listed.footnotes.any(note => note.week() == other.week.number)
+      })
+  }))
+}
+
+test "each table is what it would be with only each week's latest issue so far" (
   drawn: Files,
   now: u8,
 ) {
@@ -253,12 +264,18 @@ test "each table is what it would be with only each week's latest issue so far, 
     known =
       files.filter(file => file.slot == slot and file.came_out() <= (as_of else file.came_out()))
     latest = known.max_by(file => file.weeks_after) else continue
-    chosen.push(File { ..latest, weeks_after: 0 })
+    chosen.push(latest)
   }
 
-  expected = all_tables(read_in_order(chosen, none))
+  alone = read_in_order(chosen, none)
+  expected = all_tables(alone)
   expect all_tables(read_in_order(files, as_of)) == expected
   expect all_tables(read_in_order(files.reversed(), as_of)) == expected
+
+  // A copy is read just as a first issue would be, unless a footnote could contradict it.
+  as_first_issues = read_in_order(chosen.map(file => File { ..file, weeks_after: 0 }), none)
+  expect totals(as_first_issues) == totals(alone)
+  if not names_a_later_copy(alone) { expect all_tables(as_first_issues) == expected }
 }
 
 test "issues are refused exactly when two for one week clash, and that week is named" (
