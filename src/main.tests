@@ -484,6 +484,15 @@ test "a revision of a week that last year didn't have is refused" with scenarios
   })
 }
 
+test "a heading with an extra space is refused, and isn't read as a district" with scenarios {
+  with_tool(() => {
+    rows = "Ashford  4\nRevised totals for  2025\nBrook End  49"
+    write_file("b/january.txt", printed("2026-W01", "2026-01-08", rows))
+    expect run_command("snapshot b")
+      == refuses(1, "january.txt: line 7: a district's name can't begin with Revised totals")
+  })
+}
+
 const opening = printed("2026-W01", "2026-01-08", "Ashford  4\nBrook End  2")
 const misprinted = printed("2026-W02", "2026-01-15", "Ashford  71\nBrook End  ..\nBrook Edn  5")
 const mended = printed("2026-W02", "2026-01-15", "Ashford  12  a\nBrook End  5", "a  R W01 +1")
@@ -898,6 +907,18 @@ test "counts that can't be printed are refused" with scenarios {
     expect write_from(counts.replace("2026-01-09", "0000-01-09"))
       == refuses(1, "published: can't be in the year 0, on line 2")
     expect read_file("new/2026-W01.txt") is none
+  })
+}
+
+test "write refuses a district that's named like the heading" with scenarios {
+  with_tool(() => {
+    expect write_from("""
+      year,bulletin,district,week,cases,published
+      2026,1,Ashford,1,4,
+      2026,1,REVISED TOTALS FOR,1,2025,
+      """)
+      == refuses(1, "the district 'REVISED TOTALS FOR' is named like last year's heading")
+    expect files_in("new").is_empty()
   })
 }
 
