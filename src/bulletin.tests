@@ -1,3 +1,5 @@
+import ./samples { printed }
+
 const sample = """
   WEEKLY DISEASE BULLETIN
   Disease: Measles
@@ -193,6 +195,32 @@ test "a district may be named like the heading" {
   parsed = parse(january.replace("Ashford", name))
   expect parsed.rows.keys() == [name, "Carrow"]
   expect parsed.last_year_rows.keys() == [name, "Brook End"]
+}
+
+type Slip = extra_space | other_case
+type Slips = List<(u8, Slip)> where it.size <= 4
+
+test "a heading that's mistyped in its spaces or capitals is refused, or else still read as one" (
+  slips: Slips,
+) {
+  heading = "Revised totals for 2026"
+  var words = heading.words().map(word => "{word}")
+  for (position, slip) in slips {
+    edit word = words[Int(position) % 4]
+    word = match slip {
+      :extra_space => " {word}"
+      :other_case => if word == word.lower_ascii() {
+        word.upper_ascii()
+      } else {
+        word.lower_ascii()
+      }
+    }
+  }
+
+  // Nothing but the heading shows that this row is last year's.
+  text = printed("2027-W01", "2027-01-14", "Ashford  5\n{heading}\nBrook End  14")
+  parsed = parse(text.replace(heading, words.join(" "))) catch _ { return }
+  expect parsed == parse(text)
 }
 
 test "no changed byte causes a panic when there are two tables" (position: u16, byte: u8) {
