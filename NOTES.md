@@ -58,7 +58,8 @@
 - It's refused if `Revised totals for` names any year but the one before its own, in four digits,
   comes twice or has no rows. So too if a row under it has `..`, repeats a district or names a week
   that last year didn't have. A mark that's in both tables has to fit both.
-- A line with two spaces in it is a row and never that heading, since a district may have any name.
+- No district's name may begin with `Revised totals`, in capitals or small letters. A bulletin with
+  such a row is refused, and so are counts that are given to `write`.
 - A .txt file whose `Published:` date can't be read stops every snapshot, since it might belong in
   any of them. Hidden files and subfolders' files are ignored.
 - A copy whose `Reissued:` isn't a date later than its `Published:` stops every snapshot from its

@@ -42,7 +42,9 @@ A bulletin may revise last year in a second table, between its rows and its foot
 Each row restates a district's whole total for last year, and its footnotes name that year's weeks.
 Any change that they don't explain is unassigned. A revision counts from its bulletin's date. A
 row with the same total and footnotes as the district's previous revised row for that year is a
-reprint, whatever the marks and their order. It changes nothing, and only `totals` lists it.
+reprint, whatever the marks and their order. It changes nothing, and only `totals` lists it. So
+that a mistyped heading can't pass for a row, no district's name may begin with `Revised totals`, in
+capitals or small letters.
 
 A corrected copy of a bulletin can sit in the folder beside the first issue, or without it. It
 repeats that issue's week and date, and adds the later day that it came out:
@@ -159,7 +161,7 @@ The numbers behind `snapshot`, `changes` and `delays`:
   either table. A copy's totals stand in its week's place.
 - A week is `reported` or `unseparated` exactly when a bulletin shows a report for it that no later
   N footnote denies. So `..` is never read as a zero, nor a zero as a failure to report. But a total
-  that's printed again unchanged counts as a report of zero, until an N or an L footnote says otherwise.
+  that's printed again unchanged counts as a report of zero, until an N or an L footnote undoes it.
 - An L footnote gives its count to a week that has no report or stands at zero, and to no other.
 - A week is `no_bulletin` exactly when its bulletin is missing and no late report has filled it.
 - A week's count is its report plus each revision that fits, and is never negative. A footnote's

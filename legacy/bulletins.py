@@ -31,6 +31,7 @@ Between its rows and "Footnotes", a bulletin may restate some districts' whole t
     Ashford        49  a,c
 
 None of these is "..". A footnote names a week of its row's year, so one may serve in both tables.
+No district's name begins with "Revised totals", in capitals or small letters.
 
 A corrected copy is a whole bulletin, with one more line that gives the day that it came out:
 
@@ -131,6 +132,7 @@ def write_bulletins(disease, reports):
     by_year = defaultdict(lambda: defaultdict(list))
     for report in reports:
         _check_name(report.district)
+        _check_not_heading(report.district)
         _week_end(report.year, report.bulletin)
         if report.for_year not in (None, report.year, report.year - 1):
             raise ValueError(f"a bulletin of {report.year} can't report on {report.for_year}")
@@ -189,6 +191,7 @@ def _read_rows(lines):
         row = re.fullmatch(r"(.+?)  +([0-9]+|\.\.)(  +[a-z,]+)?", line)
         if not row or row[1] in totals:
             raise ValueError(f"can't read the row {line!r}")
+        _check_not_heading(row[1])
         totals[row[1]] = None if row[2] == NO_REPORT else int(row[2])
     return totals
 
@@ -196,6 +199,11 @@ def _read_rows(lines):
 def _check_name(name):
     if not name or name != name.strip(" ") or re.search(r"  |[\x00-\x1f\x7f]", name):
         raise ValueError(f"the name {name!r} is blank, or has stray spaces or control characters")
+
+
+def _check_not_heading(district):
+    if district.lower().startswith("revised totals"):
+        raise ValueError(f"the district {district!r} is named like last year's heading")
 
 
 def _week_end(year, week):

@@ -193,12 +193,14 @@ test "a name that looks like part of the layout reads back" {
 }
 
 test "any name that Python prints reads back" (name: Text) {
+  is_like_heading = name.lower_ascii().starts_with("revised totals")
   names = names_read_back(name) catch old_module.Rejected { reason } {
     expect reason.ends_with("is blank, or has stray spaces or control characters")
+      or (is_like_heading and reason.ends_with("is named like last year's heading"))
     return
   }
 
-  expect names == [name, name]
+  expect names == [name, name] and not is_like_heading
 }
 
 type Length = Int where 1 <= it <= 40

@@ -185,7 +185,6 @@ fn Line.columns(self) -> List<Str> {
 
 const heading_start = "Revised totals for "
 
-// A district could have such a name, but its row would have a second column.
 fn Line.is_heading(self) -> Bool { @text.starts_with(heading_start) and @columns().size == 1 }
 
 // The table that a row is in decides which weeks its footnotes may name.
@@ -345,6 +344,11 @@ fn parse_row(line: Line, table: Table, edit definitions: Map<Text, Definition>) 
   }
 
   claim if succeeds { names_weeks_once(result.1) }
+
+  // With an extra space, last year's heading would pass for a row.
+  if line.text.lower_ascii().starts_with("revised totals") {
+    fail line.malformed("a district's name can't begin with Revised totals")
+  }
 
   (district, printed, marks) = match line.columns() {
     [district, ".."] => return (district, none)

@@ -190,11 +190,12 @@ test "a footnote has to name a week of each row's year" {
     == "accepted"
 }
 
-test "a district may be named like the heading" {
-  name = "Revised totals for 2026"
-  parsed = parse(january.replace("Ashford", name))
-  expect parsed.rows.keys() == [name, "Carrow"]
-  expect parsed.last_year_rows.keys() == [name, "Brook End"]
+test "no district's name begins like the heading, in either table" {
+  name = each("Revised totals for 2026", "REVISED TOTALS", "revised Totalsby")
+  (district, line) = each(("Ashford", 7), ("Carrow", 8), ("Brook End", 12))
+  expect in_january(district, name)
+    == "line {line}: a district's name can't begin with Revised totals"
+  expect in_january(district, each("Revised total", "Unrevised totals")) == "accepted"
 }
 
 type Slip = extra_space | other_case

@@ -139,6 +139,16 @@ class Bulletins(unittest.TestCase):
             with self.subTest(replacement), self.assertRaises(ValueError):
                 read_tables(NEW_YEAR.replace(original, replacement))
 
+    def test_no_district_is_named_like_the_heading(self):
+        for name in ["Revised totals for", "REVISED TOTALS", "revised Totalsby"]:
+            with self.subTest(name):
+                with self.assertRaisesRegex(ValueError, "named like"):
+                    write((1, name, 1, 2025))
+                for text in [THIRD_WEEK, NEW_YEAR]:
+                    with self.assertRaisesRegex(ValueError, "named like"):
+                        read_tables(text.replace("Brook End", name))
+                self.assertEqual(len(write_bulletins(name, [Report(2026, 1, "A", 1, 1)])), 1)
+
     def test_a_corrected_copy_is_read_like_a_first_issue(self):
         for text in [THIRD_WEEK, NEW_YEAR]:
             copy = text.replace("\n\nDistrict", "\nReissued: 2027-02-02\n\nDistrict")
