@@ -46,6 +46,8 @@ from dataclasses import dataclass, field
 
 TITLE = "WEEKLY DISEASE BULLETIN"
 HEADING = "Revised totals for {:04}"
+LIKE_HEADING = re.compile("(?ai:Revised totals)")
+ROW = re.compile(rf"(?!{LIKE_HEADING.pattern})(.+?)  +([0-9]+|\.\.)(  +[a-z,]+)?")
 NO_REPORT = ".."
 MAX_CASES = 999_999_999
 
@@ -188,10 +190,9 @@ def read_tables(text):
 def _read_rows(lines):
     totals = {}
     for line in lines:
-        row = re.fullmatch(r"(.+?)  +([0-9]+|\.\.)(  +[a-z,]+)?", line)
+        row = ROW.fullmatch(line)
         if not row or row[1] in totals:
             raise ValueError(f"can't read the row {line!r}")
-        _check_not_heading(row[1])
         totals[row[1]] = None if row[2] == NO_REPORT else int(row[2])
     return totals
 
@@ -202,7 +203,7 @@ def _check_name(name):
 
 
 def _check_not_heading(district):
-    if district.lower().startswith("revised totals"):
+    if LIKE_HEADING.match(district):
         raise ValueError(f"the district {district!r} is named like last year's heading")
 
 

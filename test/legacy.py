@@ -145,7 +145,7 @@ class Bulletins(unittest.TestCase):
                 with self.assertRaisesRegex(ValueError, "named like"):
                     write((1, name, 1, 2025))
                 for text in [THIRD_WEEK, NEW_YEAR]:
-                    with self.assertRaisesRegex(ValueError, "named like"):
+                    with self.assertRaisesRegex(ValueError, "can't read the row"):
                         read_tables(text.replace("Brook End", name))
                 self.assertEqual(len(write_bulletins(name, [Report(2026, 1, "A", 1, 1)])), 1)
 
