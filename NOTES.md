@@ -47,10 +47,8 @@
   it out of last year's table says nothing.
 - A row in last year's table lists its district in last year only, even if that year has no
   bulletin. Its footnotes act on last year's weeks by the rules above. Whatever else has changed
-  since the district's previous total for that year, or 0, is `unexplained`.
-- Such a row is a reprint if it has the same total and footnotes, whatever their marks and order, as
-  the district's previous revised row for that year, unless their cases add up to 0. A reprint
-  changes nothing, and only `totals` lists it.
+  since the district's previous total for that year, or 0, is `unexplained`. A reprint, as README.md
+  describes it, changes nothing.
 - A district with no total yet for a year, in either table, has no `unassigned` row.
 - A bulletin is refused if it's dated before its week was over, or before an earlier week's.
 - It's also refused if it has a footnote that no row uses, a row with two footnotes for one week or
@@ -58,18 +56,12 @@
 - It's refused if `Revised totals for` names any year but the one before its own, in four digits,
   comes twice or has no rows. So too if a row under it has `..`, repeats a district or names a week
   that last year didn't have. A mark that's in both tables has to fit both.
-- No district's name may begin with `Revised totals`, in capitals or small letters. A bulletin with
-  such a row is refused, and so are counts that are given to `write`.
 - A .txt file whose `Published:` date can't be read stops every snapshot, since it might belong in
   any of them. Hidden files and subfolders' files are ignored.
 - A copy whose `Reissued:` isn't a date later than its `Published:` stops every snapshot from its
   `Published:` date on. Any other fault in a copy, or a clash with another issue, stops only those
   from the day that it was reissued.
 - Until a copy's `Reissued:` date, its week's bulletin is missing if no earlier issue is there.
-- A row's own week is `unseparated`, unless it's marked N, if one of its footnotes contradicts the
-  count of a week whose copy came out on a later day than the row's own issue. To contradict is to
-  be an L or an N for a week that has cases, or an R that would make its count negative. The
-  footnote itself acts as any other does.
 - Two issues of a week that clash are refused even if a later copy replaces both.
 - The .txt may be in capitals. A subfolder whose name ends that way is an error.
 - A date by which nothing had been published is an error, and not an empty table.

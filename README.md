@@ -42,9 +42,11 @@ A bulletin may revise last year in a second table, between its rows and its foot
 Each row restates a district's whole total for last year, and its footnotes name that year's weeks.
 Any change that they don't explain is unassigned. A revision counts from its bulletin's date. A
 row with the same total and footnotes as the district's previous revised row for that year is a
-reprint, whatever the marks and their order. It changes nothing, and only `totals` lists it. So
-that a mistyped heading can't pass for a row, no district's name may begin with `Revised totals`, in
-capitals or small letters.
+reprint, whatever the marks and their order, unless their cases add up to 0. It changes nothing, and
+only `totals` lists it.
+
+So that a mistyped heading can't pass for a row, no district's name may begin with `Revised totals`,
+in capitals or small letters. `write` refuses such a name too.
 
 A corrected copy of a bulletin can sit in the folder beside the first issue, or without it. It
 repeats that issue's week and date, and adds the later day that it came out:
@@ -161,7 +163,7 @@ The numbers behind `snapshot`, `changes` and `delays`:
   either table. A copy's totals stand in its week's place.
 - A week is `reported` or `unseparated` exactly when a bulletin shows a report for it that no later
   N footnote denies. So `..` is never read as a zero, nor a zero as a failure to report. But a total
-  that's printed again unchanged counts as a report of zero, until an N or an L footnote undoes it.
+  that's printed again unchanged counts as a report of zero, until an N or L footnote undoes it.
 - An L footnote gives its count to a week that has no report or stands at zero, and to no other.
 - A week is `no_bulletin` exactly when its bulletin is missing and no late report has filled it.
 - A week's count is its report plus each revision that fits, and is never negative. A footnote's
@@ -172,7 +174,7 @@ The numbers behind `snapshot`, `changes` and `delays`:
   cases. The week is `unseparated` instead in just five cases:
   - That would be negative.
   - It's above zero, and follows a week with no total for which the row has no L or N footnote.
-  - It's the year's first rise since an unexplained fall.
+  - It's the first rise since an unexplained fall in that year's own table.
   - A bulletin since the district's last total is missing.
   - One of the row's footnotes contradicts the count of a week whose copy came out on a later day.
 - The changes that are assigned to a week add up to its count, and the others to what's unassigned.
@@ -194,7 +196,8 @@ the compiler can't show to be safe are checked at run time, as are Python's answ
 **Only tested** are:
 - Reading a bulletin's text and the command line, and all of the Python.
 - Which years have 53 weeks, for every year from 0 to 9999.
-- The delays, and the exact kind, bulletin and date that each change is listed under.
+- The delays, and the exact kind, bulletin and date that each change is listed under. So too that a
+  reprint adds no row to `changes`.
 - Printing the tables, including the word for each status.
 - That `write` goes ahead when it should, saves every bulletin, counts its files, gives the same
   refusal as reading would, and takes turns with another `write`.

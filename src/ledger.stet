@@ -280,7 +280,7 @@ fn Ledger.post(edit self, bulletin: Bulletin, row: Row?, earlier: [Bulletin]) {
   @total_week = current
 }
 
-// Such a row wasn't built on the copy, so the change in its total means nothing.
+// A row that does wasn't built on the copy, so the change in its total isn't its week's count.
 fn Ledger.contradicts_later_copy(self, row: Row, bulletin: Bulletin, earlier: [Bulletin]) -> Bool {
   claim result == is_outdated_by(earlier, @figures, row, bulletin)
 

@@ -149,6 +149,7 @@ spec fn has_later_copy(earlier: [Bulletin], number: Int, bulletin: Bulletin) -> 
   }
 }
 
+// Whether one of a row's footnotes contradicts the figure for a week that has a later copy.
 spec fn is_outdated_by(
   earlier: [Bulletin],
   figures: [Figure],
