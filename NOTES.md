@@ -1,13 +1,5 @@
 # Notes
 
-## Open questions
-- Should an `unplaceable` L footnote be placed if its week is later revised down to 0? The week
-  had cases when the L was printed, so today the L stays unassigned and the week is `reported` as 0.
-  That comes close to breaking rule 12.
-- Can a footnote contradict a later copy whose week is `unseparated`? Today it can't, since the week
-  has no count. So if week 1's bulletin is missing, week 2's copy says 11 and week 3, which came out
-  before it, has 20 with `R W02 -59`, week 3 is still `reported` as 68.
-
 ## Rules that must always hold
 1. My snapshot never uses a bulletin that was published after its date, nor a corrected copy
    that was reissued after it.

@@ -139,7 +139,11 @@ this run made.
   `Published:`.
 - Without a footnote that contradicts a copy's count, later bulletins are still taken to build on
   its totals, even those that came out before it. If one carried the misprint on, the difference is
-  read as a change in that bulletin. An `unseparated` week has no count to contradict.
+  read as a change in that bulletin.
+- An `unseparated` week has no count for a footnote to contradict. If week 1's bulletin is missing,
+  a late copy of week 2 says 11, and week 3 has 20 with `R W02 -59`, week 3 is `reported` as 68.
+- An L footnote for a week that already has cases stays unassigned, even if that week is later
+  revised to 0. The week then shows as `reported`, with a count of 0.
 
 ## What's proved
 Which bulletins a table uses:
