@@ -144,6 +144,16 @@ this run made.
   a late copy of week 2 says 11, and week 3 has 20 with `R W02 -59`, week 3 is `reported` as 68.
 - An L footnote for a week that already has cases stays unassigned, even if that week is later
   revised to 0. The week then shows as `reported`, with a count of 0.
+- Any line that's shaped like a row is a district. A `Total` row under the others is one too, so
+  its cases are counted twice in the delays, and in any sum over the districts.
+- A corrected copy whose name doesn't end in .txt, such as `2026-W02.txt.1`, is passed over without
+  a word, and the misprint is used.
+- A copy that mends the `Week:` line doesn't replace its first issue, which stays under the wrong
+  week. The same cases can then be counted twice, so take that first issue out of the folder.
+- A wrong `Reissued:` date is believed, so long as it's later than `Published:`. A copy dated 2062
+  for 2026 is left out by any earlier `--as-of`, and without one it wins over every true later copy.
+- A table doesn't wait for a running `write`. It uses the bulletins that have been saved so far, and
+  looks just like the table of a folder that ends earlier.
 
 ## What's proved
 Which bulletins a table uses:
