@@ -13,9 +13,12 @@ const second = printed(
   "a  R W01 +2\nb  U -1\nc  N W01",
 )
 
-fn with_tool(scene: fn()) {
-  files: List<(Str, [u8])> = [("in/1.txt", first), ("in/2.txt", second), ("in/notes.md", "Hello")]
-  scenarios.run(main, autostart: false, files: files, scene)
+// The machine starts with no files.
+fn with_tool(scene: fn()) { scenarios.run(main, autostart: false, scene) }
+
+// Names the files 1.txt, 2.txt and so on. A test that cares about a name calls `write_file`.
+fn write_folder(folder: Str, bulletins: [Text]) {
+  for index, text in bulletins { write_file("{folder}/{index + 1}.txt", text) }
 }
 
 fn prints(lines: Str) -> CommandResult { CommandResult { stdout: "{lines}\n" } }
@@ -26,6 +29,7 @@ fn refuses(exit_code: u8, message: Str) -> CommandResult {
 
 test "totals lists every printed total" with scenarios {
   with_tool(() => {
+    write_folder("in", [first, second])
     expect run_command("totals in") == prints("""
       bulletin,published,district,status,total
       2026-W01,2026-01-08,Ashford,reported,3
@@ -38,6 +42,7 @@ test "totals lists every printed total" with scenarios {
 
 test "a snapshot shows the counts as they stood" with scenarios {
   with_tool(() => {
+    write_folder("in", [first, second])
     expect run_command("snapshot in --as-of 2026-01-14") == prints("""
       year,district,week,status,cases
       2026,Ashford,1,reported,3
@@ -58,6 +63,7 @@ test "a snapshot shows the counts as they stood" with scenarios {
 
 test "no table shows a trace of a later bulletin" with scenarios {
   with_tool(() => {
+    write_folder("in", [first, second])
     command = "{each("snapshot", "delays", "changes", "totals")} in --as-of 2026-01-21"
     before = run_command(command)
     write_file("in/0.txt", printed("2026-W03", "2026-01-22", "Ashford  1  a\nNew  4", "a  U -8"))
@@ -87,9 +93,12 @@ fn no_bulletin_rows(year: Int, district: Str, last_week: Int) -> Text {
 
 test "a year's lost last weeks are shown once the next year has a bulletin" with scenarios {
   with_tool(() => {
-    write_file("b/2026-W50.txt", printed("2026-W50", "2026-12-17", "Ashford  30\nCarrow  .."))
-    write_file("b/2026-W51.txt", printed("2026-W51", "2026-12-24", "Ashford  37\nCarrow  .."))
-    write_file("b/2027-W01.txt", printed("2027-W01", "2027-01-14", "Ashford  5"))
+    write_folder("b", [
+      printed("2026-W50", "2026-12-17", "Ashford  30\nCarrow  .."),
+      printed("2026-W51", "2026-12-24", "Ashford  37\nCarrow  .."),
+      printed("2027-W01", "2027-01-14", "Ashford  5"),
+    ])
+
     expect run_command("snapshot b --as-of 2027-01-13") == prints("""
       year,district,week,status,cases
       {no_bulletin_rows(2026, "Ashford", 49)}
@@ -121,8 +130,11 @@ test "a year's lost last weeks are shown once the next year has a bulletin" with
 
 test "a year of 52 weeks ends there, and a year with no bulletin has no rows" with scenarios {
   with_tool(() => {
-    write_file("b/2025-W51.txt", printed("2025-W51", "2025-12-25", "Ashford  9"))
-    write_file("b/2027-W01.txt", printed("2027-W01", "2027-01-14", "Ashford  0"))
+    write_folder("b", [
+      printed("2025-W51", "2025-12-25", "Ashford  9"),
+      printed("2027-W01", "2027-01-14", "Ashford  0"),
+    ])
+
     expect run_command("snapshot b") == prints("""
       year,district,week,status,cases
       {no_bulletin_rows(2025, "Ashford", 50)}
@@ -137,10 +149,13 @@ test "a year of 52 weeks ends there, and a year with no bulletin has no rows" wi
 
 test "a total that was only carried forward isn't a zero once a footnote says so" with scenarios {
   with_tool(() => {
-    write_file("carried/1.txt", printed("2026-W01", "2026-01-08", "Ashford  3"))
-    write_file("carried/2.txt", printed("2026-W02", "2026-01-15", "Ashford  3"))
-    write_file("carried/3.txt", printed("2026-W03", "2026-01-22", "Ashford  8  a", "a  N W02"))
-    write_file("carried/4.txt", printed("2026-W04", "2026-01-29", "Ashford  13  a", "a  L W02 4"))
+    write_folder("carried", [
+      printed("2026-W01", "2026-01-08", "Ashford  3"),
+      printed("2026-W02", "2026-01-15", "Ashford  3"),
+      printed("2026-W03", "2026-01-22", "Ashford  8  a", "a  N W02"),
+      printed("2026-W04", "2026-01-29", "Ashford  13  a", "a  L W02 4"),
+    ])
+
     week_two = ["15", "22", "29"].map(day => {
       "{run_command("snapshot carried --as-of 2026-01-{day}").stdout.lines()[2]}"
     })
@@ -157,23 +172,24 @@ test "a total that was only carried forward isn't a zero once a footnote says so
   })
 }
 
-// Fills the folder b from week 1 of 2026 on. Each item is a bulletin's rows and its footnotes.
-fn write_weeks(weeks: [(Str, Str)]) {
-  for index, (rows, footnotes) in weeks {
-    week = "2026-W{(index + 1).zero_pad(2)}"
-    thursday = Date.of(2026, 1, 8)?.plus_days(7 * index) else panic("that's a date")
-    write_file("b/{week}.txt", printed(week, "{thursday}", rows, footnotes))
-  }
-}
-
 test "the rise after an unexplained fall isn't given to its week" with scenarios {
   with_tool(() => {
-    write_weeks([
-      ("Ashford  40\nBrook End  40\nCarrow  40\nDale  40", ""),
-      ("Ashford  0\nBrook End  0\nCarrow  38  a\nDale  38", "a  U -2"),
-      ("Ashford  52\nBrook End  0\nCarrow  45\nDale  41  a", "a  R W01 +3"),
-      ("Ashford  60\nBrook End  52\nCarrow  45\nDale  46", ""),
-      ("Ashford  61\nBrook End  55\nCarrow  47\nDale  50", ""),
+    write_folder("b", [
+      printed("2026-W01", "2026-01-08", "Ashford  40\nBrook End  40\nCarrow  40\nDale  40"),
+      printed(
+        "2026-W02",
+        "2026-01-15",
+        "Ashford  0\nBrook End  0\nCarrow  38  a\nDale  38",
+        "a  U -2",
+      ),
+      printed(
+        "2026-W03",
+        "2026-01-22",
+        "Ashford  52\nBrook End  0\nCarrow  45\nDale  41  a",
+        "a  R W01 +3",
+      ),
+      printed("2026-W04", "2026-01-29", "Ashford  60\nBrook End  52\nCarrow  45\nDale  46"),
+      printed("2026-W05", "2026-02-05", "Ashford  61\nBrook End  55\nCarrow  47\nDale  50"),
     ])
 
     expect run_command("snapshot b") == prints("""
@@ -208,10 +224,10 @@ test "the rise after an unexplained fall isn't given to its week" with scenarios
 
 test "a late report takes the place of a zero, but not of a week's cases" with scenarios {
   with_tool(() => {
-    write_weeks([
-      ("Ashford  4\nBrook End  4", ""),
-      ("Ashford  4\nBrook End  6", ""),
-      ("Ashford  12  a\nBrook End  14  a", "a  L W02 5"),
+    write_folder("b", [
+      printed("2026-W01", "2026-01-08", "Ashford  4\nBrook End  4"),
+      printed("2026-W02", "2026-01-15", "Ashford  4\nBrook End  6"),
+      printed("2026-W03", "2026-01-22", "Ashford  12  a\nBrook End  14  a", "a  L W02 5"),
     ])
 
     expect run_command("changes b") == prints("""
@@ -236,6 +252,7 @@ test "a late report takes the place of a zero, but not of a week's cases" with s
 
 test "changes says where each case came from" with scenarios {
   with_tool(() => {
+    write_folder("in", [first, second])
     expect run_command("changes in") == prints("""
       year,district,bulletin,published,kind,week,cases
       2026,Ashford,2026-W01,2026-01-08,new,1,3
@@ -249,6 +266,7 @@ test "changes says where each case came from" with scenarios {
 
 test "delays says how much was known after each week" with scenarios {
   with_tool(() => {
+    write_folder("in", [first, second])
     expect run_command("delays in") == prints("""
       weeks_late,reports,added,withdrawn,net,percent_known
       0,3,8,0,8,80.0
@@ -256,47 +274,40 @@ test "delays says how much was known after each week" with scenarios {
       unknown,0,0,1,-1,
       """)
 
-    write_file("quiet/1.txt", printed("2026-W01", "2026-01-08", "Ashford  0"))
+    write_folder("quiet", [printed("2026-W01", "2026-01-08", "Ashford  0")])
     expect run_command("delays quiet").stdout.lines()[1] == "0,1,0,0,0,"
-    write_file("quiet/1.txt", printed("2026-W01", "2026-01-08", "Ashford  1"))
+    write_folder("quiet", [printed("2026-W01", "2026-01-08", "Ashford  1")])
     expect run_command("delays quiet").stdout.lines()[1] == "0,1,1,0,1,100.0"
   })
 }
 
-fn with_revisions(scene: fn()) {
-  with_tool(() => {
-    for index, text in [
-      printed("2026-W51", "2026-12-24", "Ashford  30\nBrook End  8"),
-      printed("2026-W52", "2026-12-31", "Ashford  37\nBrook End  10"),
-      printed("2026-W53", "2027-01-07", "Ashford  46\nBrook End  .."),
-      printed(
-        "2027-W01",
-        "2027-01-14",
-        "Ashford  5\nRevised totals for 2026\nAshford  49  a,b\nBrook End  14  c",
-        "a  R W52 +1\nb  R W53 +2\nc  L W53 4",
-      ),
-      printed(
-        "2027-W02",
-        "2027-01-21",
-        "Ashford  13  a\nRevised totals for 2026\nBrook End  15  b,c,d",
-        "a  R W01 +1\nb  U -1\nc  R W53 +3\nd  R W51 +1",
-      ),
-      printed(
-        "2027-W03",
-        "2027-01-28",
-        "Ashford  13\nRevised totals for 2026\nAshford  49  a",
-        "a  N W52",
-      ),
-    ] {
-      write_file("b/{index}.txt", text)
-    }
-
-    scene()
-  })
-}
+const new_year: List<Text> = [
+  printed("2026-W51", "2026-12-24", "Ashford  30\nBrook End  8"),
+  printed("2026-W52", "2026-12-31", "Ashford  37\nBrook End  10"),
+  printed("2026-W53", "2027-01-07", "Ashford  46\nBrook End  .."),
+  printed(
+    "2027-W01",
+    "2027-01-14",
+    "Ashford  5\nRevised totals for 2026\nAshford  49  a,b\nBrook End  14  c",
+    "a  R W52 +1\nb  R W53 +2\nc  L W53 4",
+  ),
+  printed(
+    "2027-W02",
+    "2027-01-21",
+    "Ashford  13  a\nRevised totals for 2026\nBrook End  15  b,c,d",
+    "a  R W01 +1\nb  U -1\nc  R W53 +3\nd  R W51 +1",
+  ),
+  printed(
+    "2027-W03",
+    "2027-01-28",
+    "Ashford  13\nRevised totals for 2026\nAshford  49  a",
+    "a  N W52",
+  ),
+]
 
 test "totals lists last year's rows after the bulletin's own" with scenarios {
-  with_revisions(() => {
+  with_tool(() => {
+    write_folder("b", new_year)
     expect run_command("totals b") == prints("""
       bulletin,published,district,status,total
       2026-W51,2026-12-24,Ashford,reported,30
@@ -318,7 +329,7 @@ test "totals lists last year's rows after the bulletin's own" with scenarios {
 
 test "totals keeps last year's rows in their printed order" with scenarios {
   with_tool(() => {
-    write_file("b/1.txt", printed("2026-W01", "2026-01-08", "Revised totals for 2025\nB  1\nA  0"))
+    write_folder("b", [printed("2026-W01", "2026-01-08", "Revised totals for 2025\nB  1\nA  0")])
     expect run_command("totals b") == prints("""
       bulletin,published,district,status,total
       2026-W01,2026-01-08,B,last_year,1
@@ -328,7 +339,8 @@ test "totals keeps last year's rows in their printed order" with scenarios {
 }
 
 test "a snapshot shows last year as it had been revised by then" with scenarios {
-  with_revisions(() => {
+  with_tool(() => {
+    write_folder("b", new_year)
     expect run_command("snapshot b --as-of 2027-01-14") == prints("""
       year,district,week,status,cases
       {no_bulletin_rows(2026, "Ashford", 50)}
@@ -349,7 +361,8 @@ test "a snapshot shows last year as it had been revised by then" with scenarios 
 }
 
 test "changes lists a revision under the year revised, with its bulletin" with scenarios {
-  with_revisions(() => {
+  with_tool(() => {
+    write_folder("b", new_year)
     expect run_command("changes b") == prints("""
       year,district,bulletin,published,kind,week,cases
       2026,Ashford,2026-W51,2026-12-24,unexplained,,30
@@ -373,7 +386,8 @@ test "changes lists a revision under the year revised, with its bulletin" with s
 }
 
 test "delays counts across the new year" with scenarios {
-  with_revisions(() => {
+  with_tool(() => {
+    write_folder("b", new_year)
     expect run_command("delays b") == prints("""
       weeks_late,reports,added,withdrawn,net,percent_known
       0,5,23,0,23,69.7
@@ -387,32 +401,30 @@ test "delays counts across the new year" with scenarios {
 test "a reprinted revision is applied once, and only totals lists it again" with scenarios {
   with_tool(() => {
     heading = "Revised totals for 2025"
-    for (week, published, rows, footnotes) in [
-      ("2025-W50", "2025-12-18", "Ashford  500\nBrook End  20\nCarrow  30", ""),
-      ("2025-W51", "2025-12-25", "Ashford  510\nBrook End  22\nCarrow  35", ""),
-      ("2025-W52", "2026-01-01", "Ashford  520\nBrook End  26\nCarrow  36", ""),
-      (
+    write_folder("b", [
+      printed("2025-W50", "2025-12-18", "Ashford  500\nBrook End  20\nCarrow  30"),
+      printed("2025-W51", "2025-12-25", "Ashford  510\nBrook End  22\nCarrow  35"),
+      printed("2025-W52", "2026-01-01", "Ashford  520\nBrook End  26\nCarrow  36"),
+      printed(
         "2026-W01",
         "2026-01-08",
         "Ashford  1\n{heading}\nAshford  523  a\nBrook End  29  a\nCarrow  36  b,c",
         "a  R W52 +3\nb  R W51 -1\nc  R W52 +1",
       ),
-      (
+      printed(
         "2026-W02",
         "2026-01-15",
         "Ashford  3\n{heading}\nCarrow  36  a,b\nBrook End  32  c\nAshford  523  c",
         "a  R W51 -1\nb  R W52 +1\nc  R W52 +3",
       ),
-      ("2026-W03", "2026-01-22", "Ashford  6", ""),
-      (
+      printed("2026-W03", "2026-01-22", "Ashford  6"),
+      printed(
         "2026-W04",
         "2026-01-29",
         "Ashford  10\n{heading}\nAshford  523  a\nBrook End  32  a",
         "a  R W52 +3",
       ),
-    ] {
-      write_file("b/{week}.txt", printed(week, published, rows, footnotes))
-    }
+    ])
 
     expect run_command("changes b") == prints("""
       year,district,bulletin,published,kind,week,cases
@@ -444,8 +456,11 @@ test "a reprinted revision is applied once, and only totals lists it again" with
 test "a revision gives rows to a year whose bulletins are all missing" with scenarios {
   with_tool(() => {
     rows = "Ashford  9  a\nCarrow  ..\nRevised totals for 2025\nCarrow  20  b,a"
-    write_file("b/2026-W01.txt", printed("2026-W01", "2026-01-08", "Ashford  2\nCarrow  .."))
-    write_file("b/2026-W02.txt", printed("2026-W02", "2026-01-15", rows, "a  R W01 +3\nb  L W52 6"))
+    write_folder("b", [
+      printed("2026-W01", "2026-01-08", "Ashford  2\nCarrow  .."),
+      printed("2026-W02", "2026-01-15", rows, "a  R W01 +3\nb  L W52 6"),
+    ])
+
     expect run_command("snapshot b") == prints("""
       year,district,week,status,cases
       {no_bulletin_rows(2025, "Carrow", 51)}
@@ -462,9 +477,12 @@ test "a revision gives rows to a year whose bulletins are all missing" with scen
 
 test "the first and last years that there are can be read" with scenarios {
   with_tool(() => {
-    write_file("b/1.txt", printed("0000-W01", "0000-02-01", "A  1"))
-    write_file("b/2.txt", printed("0001-W01", "0001-02-01", "Revised totals for 0000\nA  3"))
-    write_file("b/3.txt", printed("9999-W01", "9999-02-01", "A  4\nRevised totals for 9998\nA  5"))
+    write_folder("b", [
+      printed("0000-W01", "0000-02-01", "A  1"),
+      printed("0001-W01", "0001-02-01", "Revised totals for 0000\nA  3"),
+      printed("9999-W01", "9999-02-01", "A  4\nRevised totals for 9998\nA  5"),
+    ])
+
     expect run_command("changes b") == prints("""
       year,district,bulletin,published,kind,week,cases
       0,A,0000-W01,0000-02-01,new,1,1
@@ -496,19 +514,18 @@ test "a heading with an extra space is refused, and isn't read as a district" wi
 const opening = printed("2026-W01", "2026-01-08", "Ashford  4\nBrook End  2")
 const misprinted = printed("2026-W02", "2026-01-15", "Ashford  71\nBrook End  ..\nBrook Edn  5")
 const mended = printed("2026-W02", "2026-01-15", "Ashford  12  a\nBrook End  5", "a  R W01 +1")
+const following = printed("2026-W03", "2026-01-22", "Ashford  17\nBrook End  5")
 
-fn with_copy(scene: fn()) {
-  with_tool(() => {
-    write_file("b/2026-W01.txt", opening)
-    write_file("b/2026-W02.txt", misprinted)
-    write_file("b/{each("2026-W02-corrected", "z")}.txt", reissued("2026-01-27", mended))
-    write_file("b/2026-W03.txt", printed("2026-W03", "2026-01-22", "Ashford  17\nBrook End  5"))
-    scene()
-  })
+// The copy comes either before its first issue or after every other bulletin.
+fn issues_with_copy() -> List<Text> {
+  var issues: List<Text> = [opening, misprinted, following]
+  issues.insert(each(1, 3), reissued("2026-01-27", mended))
+  issues
 }
 
 test "a corrected copy replaces the first issue in all four tables" with scenarios {
-  with_copy(() => {
+  with_tool(() => {
+    write_folder("b", issues_with_copy())
     expect run_command("snapshot b") == prints("""
       year,district,week,status,cases
       2026,Ashford,1,reported,5
@@ -549,10 +566,9 @@ test "a corrected copy replaces the first issue in all four tables" with scenari
 }
 
 test "every table has the misprint until the day that the copy came out" with scenarios {
-  with_copy(() => {
-    write_file("first/1.txt", opening)
-    write_file("first/2.txt", misprinted)
-    write_file("first/3.txt", read_file("b/2026-W03.txt") else panic("it was written"))
+  with_tool(() => {
+    write_folder("b", issues_with_copy())
+    write_folder("first", [opening, misprinted, following])
     for table in ["snapshot", "delays", "changes", "totals"] {
       (before, after) = (run_command("{table} first"), run_command("{table} b"))
       expect before.exit_code == 0 and before != after
@@ -564,20 +580,19 @@ test "every table has the misprint until the day that the copy came out" with sc
 
 test "a week is unseparated if its footnotes contradict a copy that came out later" with scenarios {
   with_tool(() => {
-    write_weeks([
-      ("Ashford  4\nBrook End  4\nCarrow  4\nDale  4", ""),
-      ("Ashford  70\nBrook End  ..\nCarrow  ..\nDale  11", ""),
-      (
+    write_folder("b", [
+      printed("2026-W01", "2026-01-08", "Ashford  4\nBrook End  4\nCarrow  4\nDale  4"),
+      printed("2026-W02", "2026-01-15", "Ashford  70\nBrook End  ..\nCarrow  ..\nDale  11"),
+      printed(
+        "2026-W03",
+        "2026-01-22",
         "Ashford  20  a\nBrook End  13  b\nCarrow  20  c\nDale  23  d",
         "a  R W02 -59\nb  N W02\nc  L W02 7\nd  R W02 +3",
       ),
     ])
 
     rows = "Ashford  11\nBrook End  11\nCarrow  11\nDale  11"
-    write_file(
-      "b/2026-W02-copy.txt",
-      reissued("2026-01-27", printed("2026-W02", "2026-01-15", rows)),
-    )
+    write_file("b/2-copy.txt", reissued("2026-01-27", printed("2026-W02", "2026-01-15", rows)))
     expect run_command("snapshot b") == prints("""
       year,district,week,status,cases
       2026,Ashford,1,reported,4
@@ -619,16 +634,18 @@ test "a week is unseparated if its footnotes contradict a copy that came out lat
   })
 }
 
+fn copy_from(day: Str, rows: Str, footnotes: Str) -> Text {
+  reissued(day, printed("2027-W01", "2027-01-14", rows, footnotes))
+}
+
 test "the latest copy wins whole, and needs no first issue" with scenarios {
   with_tool(() => {
-    for (name, day, rows, late) in [
-      ("a", "2027-01-20", "Ashford  6\nRevised totals for 2026\nAshford  49  a\nBrook End  14", 4),
-      ("m", "2027-02-02", "Ashford  5\nRevised totals for 2026\nAshford  48  a", 3),
-      ("z", "2027-01-15", "Ashford  7\nRevised totals for 2026\nAshford  49  a\nBrook End  14", 4),
-    ] {
-      text = printed("2027-W01", "2027-01-14", rows, "a  L W53 {late}")
-      write_file("b/{name}.txt", reissued(day, text))
-    }
+    revisions = "Revised totals for 2026\nAshford  49  a\nBrook End  14"
+    write_folder("b", [
+      copy_from("2027-01-20", "Ashford  6\n{revisions}", "a  L W53 4"),
+      copy_from("2027-02-02", "Ashford  5\nRevised totals for 2026\nAshford  48  a", "a  L W53 3"),
+      copy_from("2027-01-15", "Ashford  7\n{revisions}", "a  L W53 4"),
+    ])
 
     expect run_command("totals b") == prints("""
       bulletin,published,district,status,total
@@ -662,6 +679,7 @@ test "a bad copy is refused by its file's name, and a clash by its week" with sc
 
 test "bad input is named, and no table is printed" with scenarios {
   with_tool(() => {
+    write_folder("in", [first, second])
     expect run_command("totals gone") == refuses(2, `"gone": no such file or folder`)
     expect run_command("totals in --as-of 2026-02-30").exit_code == 2
     expect run_command("totals in --as-of 2026-01-07")
@@ -688,7 +706,9 @@ const third = printed("2026-W03", "2026-01-22", "Ashford  10")
 test "a .txt file is read in any letter case, but not if it's hidden or in a subfolder"
     with scenarios {
   with_tool(() => {
+    write_folder("in", [first, second])
     before = run_command("totals in").stdout
+    write_file("in/notes.md", "Hello")
     write_file("in/._1.txt", "damaged")
     write_file("in/.3.txt", third)
     write_file("in/old/3.txt", third)
@@ -701,6 +721,7 @@ test "a .txt file is read in any letter case, but not if it's hidden or in a sub
 
 test "a file that might be an early bulletin stops a snapshot if it can't be read" with scenarios {
   with_tool(() => {
+    write_folder("in", [first, second])
     command = "snapshot in --as-of 2026-01-08"
     write_file("in/3.txt", third.replace("01-22", "01-2?"))
     expect run_command(command)
@@ -713,6 +734,7 @@ test "a file that might be an early bulletin stops a snapshot if it can't be rea
 
 test "a copy with a bad date stops every snapshot that it might belong in" with scenarios {
   with_tool(() => {
+    write_folder("in", [first, second])
     before = run_command("snapshot in --as-of 2026-01-14")
     write_file("in/2.txt", reissued(each("2026-01-15", "2026-01-10", "2026-01-2?"), second))
     expect run_command("snapshot in{each("", " --as-of 2026-01-15")}")
@@ -723,6 +745,7 @@ test "a copy with a bad date stops every snapshot that it might belong in" with 
 
 test "a repeated week is refused, however far apart its files are" with scenarios {
   with_tool(() => {
+    write_folder("in", [first, second])
     write_file("in/3.txt", third)
     write_file("in/4.txt", first)
     expect run_command("snapshot in") == refuses(1, "4.txt: there are two bulletins for 2026-W01")
