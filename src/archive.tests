@@ -4,7 +4,8 @@ import ./samples { printed, reissued }
 const first = printed("2026-W01", "2026-01-08", "Ashford  3\nBrook End  ..")
 const second = printed("2026-W02", "2026-01-15", "Ashford  5")
 
-fn weeks_in(as_of: Str, texts: [Text]) -> Text {
+// Lists the issues that an archive of these texts uses, or else gives the conflict between them.
+fn issues_used(as_of: Str, texts: [Text]) -> Text {
   var archive = Archive.new(Date.parse(as_of))
   for text in texts {
     archive.add(text) catch Conflict { problem } { return problem }
@@ -18,48 +19,50 @@ fn label(held: Bulletin) -> Text {
 }
 
 test "a bulletin is used from the day that it's published" {
-  expect weeks_in("2026-01-07", [first, second]) == ""
-  expect weeks_in("2026-01-14", [first, second]) == "2026-W01"
-  expect weeks_in("2026-01-15", [second, first]) == "2026-W01 2026-W02"
+  expect issues_used("2026-01-07", [first, second]) == ""
+  expect issues_used("2026-01-14", [first, second]) == "2026-W01"
+  expect issues_used("2026-01-15", [second, first]) == "2026-W01 2026-W02"
 }
 
 test "a later bulletin has no effect, even if it's damaged or repeated" {
-  expect weeks_in("2026-01-14", [first, second.replace("END", ""), second, second]) == "2026-W01"
+  expect issues_used("2026-01-14", [first, second.replace("END", ""), second, second]) == "2026-W01"
   expect OldModule.read_totals.calls.size == 1
 }
 
 test "a copy is used from the day that it's reissued, in its week's place" {
   corrected = reissued("2026-01-27", first)
-  expect weeks_in("2026-01-26", [corrected, second]) == "2026-W02"
-  expect weeks_in("2026-01-27", [second, corrected]) == "2026-W01(2026-01-27) 2026-W02"
+  expect issues_used("2026-01-26", [corrected, second]) == "2026-W02"
+  expect issues_used("2026-01-27", [second, corrected]) == "2026-W01(2026-01-27) 2026-W02"
 }
 
 test "a later copy has no effect, even if it's damaged or repeated" {
   corrected = reissued("2026-01-27", first)
-  expect weeks_in("2026-01-26", [corrected.replace("END", ""), first, corrected, corrected])
+  expect issues_used("2026-01-26", [corrected.replace("END", ""), first, corrected, corrected])
     == "2026-W01"
   expect OldModule.read_totals.calls.size == 1
 }
 
 test "bulletins that contradict each other are refused" {
-  expect weeks_in("", [first, first]) == "there are two bulletins for 2026-W01"
-  expect weeks_in("", [first, second.replace("Measles", "Mumps")])
+  expect issues_used("", [first, first]) == "there are two bulletins for 2026-W01"
+  expect issues_used("", [first, second.replace("Measles", "Mumps")])
     == "it's about Mumps, but 2026-W01 is about Measles"
 
   postponed = first.replace("01-08", "01-16")
-  expect weeks_in("", [postponed, second]) == "the dates of 2026-W02 and 2026-W01 are out of order"
-  expect weeks_in("", [second, postponed]) == "the dates of 2026-W01 and 2026-W02 are out of order"
-  expect weeks_in("", [first.replace("01-08", "01-15"), second]) == "2026-W01 2026-W02"
+  expect issues_used("", [postponed, second])
+    == "the dates of 2026-W02 and 2026-W01 are out of order"
+  expect issues_used("", [second, postponed])
+    == "the dates of 2026-W01 and 2026-W02 are out of order"
+  expect issues_used("", [first.replace("01-08", "01-15"), second]) == "2026-W01 2026-W02"
 }
 
 const third = printed("2026-W03", "2026-01-22", "Ashford  8")
 
-// Gives `weeks_in` for each of the six orders that three files can come in.
+// Gives `issues_used` for each of the six orders that three files can come in.
 fn in_any_order(a: Str, b: Str, c: Str) -> Text {
   var texts: List<Text> = [a, b]
   if each(false, true) { texts.reverse() }
   texts.insert(each(0..3), c)
-  weeks_in("", texts)
+  issues_used("", texts)
 }
 
 test "bulletins are put in week order, whatever order they come in" {
@@ -103,79 +106,80 @@ test "two first issues are a repeated week, whatever their dates" {
 }
 
 test "a replaced issue is still checked" {
-  expect weeks_in("", [late_copy, first.replace("Measles", "Mumps")])
+  expect issues_used("", [late_copy, first.replace("Measles", "Mumps")])
     == "it's about Mumps, but 2026-W01 is about Measles"
-  expect weeks_in("", [late_copy, first.replace("END", "")]) fails bulletin.Malformed { .. }
-  expect weeks_in("", [late_copy, printed("2026-W01", "2026-01-08", "Ashford  3  *", "*  U +1")])
+  expect issues_used("", [late_copy, first.replace("END", "")]) fails bulletin.Malformed { .. }
+  expect issues_used("", [late_copy, printed("2026-W01", "2026-01-08", "Ashford  3  *", "*  U +1")])
     == "the old reader refuses it: can't read the row 'Ashford  3  *'"
 }
 
 test "a copy's Published date has to be in order" {
-  expect weeks_in("", [second, late_copy.replace("01-08", "01-16")])
+  expect issues_used("", [second, late_copy.replace("01-08", "01-16")])
     == "the dates of 2026-W01 and 2026-W02 are out of order"
 }
 
-test "the old reader has to agree about a copy's totals" {
-  totals = Totals { this_year: Map.of_pairs([("Ashford", 4)]), last_year: Map() }
-  OldModule.read_totals.answer_next(totals)
-  expect weeks_in("", [late_copy]) == "the old reader disagrees about the total for Ashford"
-}
-
-fn when_old_reader_says(totals: [(Text, Int?)]) -> Text {
-  OldModule.read_totals.answer_next(Totals { this_year: Map.of_pairs(totals), last_year: Map() })
-  weeks_in("", [first])
-}
-
-test "any difference from the old reader's totals is refused" {
-  refusal = "the old reader disagrees about the total for"
-  expect when_old_reader_says([("Brook End", none), ("Ashford", 3)]) == "2026-W01"
-  expect when_old_reader_says([("Ashford", 4), ("Brook End", none)]) == "{refusal} Ashford"
-  expect when_old_reader_says([("Ashford", 3), ("Brook End", 0)]) == "{refusal} Brook End"
-  expect when_old_reader_says([("Ashford", 3)]) == "{refusal} Brook End"
-  expect when_old_reader_says([("Ashford", 3), ("Brook End", none), ("X", 1)]) == "{refusal} X"
-}
-
-const revising = printed("2026-W01", "2026-01-08", "A  3\nRevised totals for 2025\nA  40\nB  0")
-
-fn when_old_reader_splits(this_year: [(Text, Int?)], last_year: [(Text, Int)]) -> Text {
+// Gives `issues_used` for one bulletin, which the old reader reads as these two tables.
+fn when_old_reader_says(
+  text: Str,
+  this_year: [(Text, Int?)],
+  last_year: [(Text, Int)] = [],
+) -> Text {
   OldModule.read_totals.answer_next(Totals {
     this_year: Map.of_pairs(this_year),
     last_year: Map.of_pairs(last_year),
   })
 
-  weeks_in("", [revising])
+  issues_used("", [text])
 }
+
+test "the old reader has to agree about a copy's totals" {
+  expect when_old_reader_says(late_copy, [("Ashford", 4)])
+    == "the old reader disagrees about the total for Ashford"
+}
+
+test "any difference from the old reader's totals is refused" {
+  refusal = "the old reader disagrees about the total for"
+  expect when_old_reader_says(first, [("Brook End", none), ("Ashford", 3)]) == "2026-W01"
+  expect when_old_reader_says(first, [("Ashford", 4), ("Brook End", none)]) == "{refusal} Ashford"
+  expect when_old_reader_says(first, [("Ashford", 3), ("Brook End", 0)]) == "{refusal} Brook End"
+  expect when_old_reader_says(first, [("Ashford", 3)]) == "{refusal} Brook End"
+  expect when_old_reader_says(first, [("Ashford", 3), ("Brook End", none), ("X", 1)])
+    == "{refusal} X"
+}
+
+const revising = printed("2026-W01", "2026-01-08", "A  3\nRevised totals for 2025\nA  40\nB  0")
 
 test "the old reader has to agree about last year's totals too, year by year" {
   refusal = "the old reader disagrees about last year's total for"
-  expect weeks_in("", [revising]) == "2026-W01"
-  expect when_old_reader_splits([("A", 3)], [("B", 0), ("A", 40)]) == "2026-W01"
-  expect when_old_reader_splits([("A", 3)], [("A", 3), ("B", 0)]) == "{refusal} A"
-  expect when_old_reader_splits([("A", 3)], [("A", 40)]) == "{refusal} B"
-  expect when_old_reader_splits([("A", 3)], []) == "{refusal} A"
-  expect when_old_reader_splits([("A", 3)], [("A", 40), ("B", 0), ("X", 1)]) == "{refusal} X"
-  expect when_old_reader_splits([("A", 3), ("B", 0)], [("A", 40)])
+  expect issues_used("", [revising]) == "2026-W01"
+  expect when_old_reader_says(revising, [("A", 3)], [("B", 0), ("A", 40)]) == "2026-W01"
+  expect when_old_reader_says(revising, [("A", 3)], [("A", 3), ("B", 0)]) == "{refusal} A"
+  expect when_old_reader_says(revising, [("A", 3)], [("A", 40)]) == "{refusal} B"
+  expect when_old_reader_says(revising, [("A", 3)], []) == "{refusal} A"
+  expect when_old_reader_says(revising, [("A", 3)], [("A", 40), ("B", 0), ("X", 1)])
+    == "{refusal} X"
+  expect when_old_reader_says(revising, [("A", 3), ("B", 0)], [("A", 40)])
     == "the old reader disagrees about the total for B"
 }
 
 test "a bulletin that the old reader can't read is refused" {
-  expect weeks_in("", [printed("2026-W01", "2026-01-08", "Ashford  3  *", "*  U +1")])
+  expect issues_used("", [printed("2026-W01", "2026-01-08", "Ashford  3  *", "*  U +1")])
     == "the old reader refuses it: can't read the row 'Ashford  3  *'"
 }
 
 test "a bulletin is refused if the old reader takes a long number for its total" {
   mark = "99999999999999999999"
   rows = "{each("", "Revised totals for 2025\n")}Ashford  3  {mark}"
-  expect weeks_in("", [printed("2026-W01", "2026-01-08", rows, "{mark}  U +1")])
+  expect issues_used("", [printed("2026-W01", "2026-01-08", rows, "{mark}  U +1")])
     == "the old reader refuses it: the total for 'Ashford  3' has more than nine digits"
 }
 
 test "both readers take the largest total" {
-  expect weeks_in("", [printed("2026-W01", "2026-01-08", "Ashford  999999999")]) == "2026-W01"
+  expect issues_used("", [printed("2026-W01", "2026-01-08", "Ashford  999999999")]) == "2026-W01"
 }
 
 test "both readers take a byte-order mark, CR LF and trailing spaces" {
-  expect weeks_in("", ["\u{feff}" + first.replace("\n", " \r\n")]) == "2026-W01"
+  expect issues_used("", ["\u{feff}" + first.replace("\n", " \r\n")]) == "2026-W01"
 }
 
 // Has Python print a bulletin with this name for its disease and its one district, and reads it.
