@@ -1,7 +1,7 @@
 // Runs the real main, and the real Python, on a simulated machine. The tests here are of which
 // files it reads, and the main_*.tests files use these helpers for the rest.
 import server/scenarios { CommandResult, run_command, write_file }
-import ./samples { printed }
+import ./samples { printed, reissued }
 
 pub const first = printed("2026-W01", "2026-01-08", "Ashford  3\nBrook End  ..")
 
@@ -69,6 +69,26 @@ test "a .txt file is read in any letter case, but not if it's hidden or in a sub
 
     write_file("in/3.TXT", third)
     expect run_command("totals in") == prints("{before}2026-W03,2026-01-22,Ashford,reported,10")
+  })
+}
+
+test "a table uses just the bulletins that are due, and quotes a name that needs it"
+    with scenarios {
+  with_tool(() => {
+    quoted = printed("2026-W01", "2026-01-08", "St \"Ann\", Upper  2\nAshford  ..")
+    zero = printed("2026-W02", "2026-01-15", "Ashford  0")
+    write_file("b/one.TXT", quoted.replace("\n", "\r\n"))
+    write_file("b/two.txt", zero)
+    write_file("b/two-copy.txt", reissued("2026-01-22", zero.replace("Ashford  0", "Ashford  9")))
+    write_file("b/later.txt", third.replace("END", ""))
+    write_file("b/.hidden.txt", "damaged")
+    write_file("b/notes.md", "Hello")
+    expect run_command("totals b --as-of 2026-01-21") == prints("""
+      bulletin,published,district,status,total
+      2026-W01,2026-01-08,"St ""Ann"", Upper",reported,2
+      2026-W01,2026-01-08,Ashford,no_report,
+      2026-W02,2026-01-15,Ashford,reported,0
+      """)
   })
 }
 

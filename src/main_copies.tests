@@ -126,6 +126,24 @@ test "a week is unseparated if its footnotes contradict a copy that came out lat
   })
 }
 
+test "a copy whose week is unseparated has no count to contradict" with scenarios {
+  with_tool(() => {
+    write_folder("b", [
+      reissued("2026-01-27", printed("2026-W02", "2026-01-15", "Ashford  11")),
+      printed("2026-W02", "2026-01-15", "Ashford  70"),
+      printed("2026-W03", "2026-01-22", "Ashford  20  a", "a  R W02 -59"),
+    ])
+
+    expect run_command("snapshot b") == prints("""
+      year,district,week,status,cases
+      2026,Ashford,1,no_bulletin,
+      2026,Ashford,2,unseparated,
+      2026,Ashford,3,reported,68
+      2026,Ashford,,unassigned,-48
+      """)
+  })
+}
+
 fn copy_from(day: Str, rows: Str, footnotes: Str) -> Text {
   reissued(day, printed("2027-W01", "2027-01-14", rows, footnotes))
 }

@@ -232,3 +232,25 @@ test "a heading with an extra space is refused, and isn't read as a district" wi
       == refuses(1, "january.txt: line 7: a district's name can't begin with Revised totals")
   })
 }
+
+test "a footnote that no row uses is blamed for its week only if there's one table" with scenarios {
+  with_tool(() => {
+    text = printed("2026-W02", "2026-01-15", "Ashford  5", "a  R W09 +1")
+    write_folder("b", [text])
+    expect run_command("snapshot b") == refuses(1, "1.txt: line 8: week 9 isn't an earlier week")
+
+    write_folder("b", [
+      text.replace("Footnotes", "Revised totals for 2025\nAshford  40\nFootnotes"),
+    ])
+    expect run_command("snapshot b") == refuses(1, "1.txt: line 10: no row is marked a")
+  })
+}
+
+test "a revised row that the old reader can't read is refused" with scenarios {
+  with_tool(() => {
+    rows = "Ashford  5\nRevised totals for 2025\nAshford  40  *"
+    write_folder("b", [printed("2026-W01", "2026-01-08", rows, "*  U +1")])
+    expect run_command("totals b")
+      == refuses(1, "1.txt: the old reader refuses it: can't read the row 'Ashford  40  *'")
+  })
+}

@@ -252,3 +252,82 @@ test "delays says how much was known after each week" with scenarios {
     expect run_command("delays quiet").stdout.lines()[1] == "0,1,1,0,1,100.0"
   })
 }
+
+test "a silence may end with an L footnote, an N or neither, or may never end" with scenarios {
+  with_tool(() => {
+    write_folder("b", [
+      printed("2026-W01", "2026-01-08", "Ashford  3\nBrook End  3\nCarrow  3\nDale  .."),
+      printed("2026-W02", "2026-01-15", "Ashford  ..\nCarrow  ..\nDale  .."),
+      printed(
+        "2026-W03",
+        "2026-01-22",
+        "Ashford  13  a\nBrook End  13\nCarrow  13  b\nDale  ..",
+        "a  L W02 4\nb  N W02",
+      ),
+      printed(
+        "2026-W04",
+        "2026-02-03",
+        "Ashford  12  a,b\nBrook End  15\nCarrow  13  c\nDale  ..",
+        "a  R W01 -2\nb  U -1\nc  N W04",
+      ),
+    ])
+
+    expect run_command("snapshot b") == prints("""
+      year,district,week,status,cases
+      2026,Ashford,1,reported,1
+      2026,Ashford,2,reported,4
+      2026,Ashford,3,reported,6
+      2026,Ashford,4,reported,2
+      2026,Ashford,,unassigned,-1
+      2026,Brook End,1,reported,3
+      2026,Brook End,2,no_report,
+      2026,Brook End,3,unseparated,
+      2026,Brook End,4,reported,2
+      2026,Brook End,,unassigned,10
+      2026,Carrow,1,reported,3
+      2026,Carrow,2,no_report,
+      2026,Carrow,3,reported,10
+      2026,Carrow,4,no_report,
+      2026,Carrow,,unassigned,0
+      2026,Dale,1,no_report,
+      2026,Dale,2,no_report,
+      2026,Dale,3,no_report,
+      2026,Dale,4,no_report,
+      """)
+    expect run_command("delays b") == prints("""
+      weeks_late,reports,added,withdrawn,net,percent_known
+      0,5,25,0,25,80.6
+      1,3,8,0,8,106.5
+      2,0,0,0,0,106.5
+      3,0,0,0,0,106.5
+      4,0,0,2,-2,100.0
+      unknown,0,10,1,9,
+      """)
+  })
+}
+
+test "an unplaceable L stays unassigned, and a fall in a week marked N still counts"
+    with scenarios {
+  with_tool(() => {
+    write_folder("b", [
+      printed("2026-W01", "2026-01-08", "Ashford  4\nBrook End  5"),
+      printed("2026-W02", "2026-01-15", "Ashford  6\nBrook End  3  a", "a  N W02"),
+      printed("2026-W03", "2026-01-22", "Ashford  14  a\nBrook End  9", "a  L W02 5"),
+      printed("2026-W04", "2026-01-29", "Ashford  13  a\nBrook End  10", "a  R W02 -2"),
+    ])
+
+    expect run_command("changes b") == prints("""
+      year,district,bulletin,published,kind,week,cases
+      2026,Ashford,2026-W01,2026-01-08,new,1,4
+      2026,Ashford,2026-W02,2026-01-15,new,2,2
+      2026,Ashford,2026-W03,2026-01-22,unplaceable,2,5
+      2026,Ashford,2026-W03,2026-01-22,new,3,3
+      2026,Ashford,2026-W04,2026-01-29,revised,2,-2
+      2026,Ashford,2026-W04,2026-01-29,new,4,1
+      2026,Brook End,2026-W01,2026-01-08,new,1,5
+      2026,Brook End,2026-W02,2026-01-15,unexplained,,-2
+      2026,Brook End,2026-W03,2026-01-22,unexplained,,6
+      2026,Brook End,2026-W04,2026-01-29,new,4,1
+      """)
+  })
+}
