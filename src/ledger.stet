@@ -169,13 +169,7 @@ fn Ledger.revise(edit self, bulletin: Bulletin, row: Row) {
   }
 
   @apply_all(bulletin, row.footnotes)
-  rest = row.total - @total
-  if rest != 0 {
-    @total += rest
-    @unassigned += rest
-    @changes.push(change_in(bulletin, :unexplained, none, rest))
-  }
-
+  @add_unexplained(bulletin, row.total - @total)
   @has_total = true
 }
 
@@ -267,15 +261,15 @@ fn Ledger.post(edit self, bulletin: Bulletin, row: Row?, earlier: [Bulletin]) {
   }
 
   @figures.push(figure)
-  @total += rest
-  if figure is :reported(_) {
-    @changes.push(change_in(bulletin, :new, current, rest))
-  } else if rest != 0 {
-    @unassigned += rest
-    @changes.push(change_in(bulletin, :unexplained, none, rest))
-    @has_fallen = rest < 0
+  if figure is :reported(cases) {
+    @total += cases
+    @changes.push(change_in(bulletin, :new, current, cases))
+  } else {
+    @add_unexplained(bulletin, rest)
   }
 
+  // A fall in any week, even one marked N, may leave the total too low until it next moves.
+  if rest != 0 { @has_fallen = rest < 0 }
   @has_total = true
   @total_week = current
 }
@@ -438,6 +432,13 @@ fn Ledger.retract(edit self, number: WeekNumber) {
   for edit change in @changes {
     if change.kind.is_assigned() and change.week == number { change.kind = :retracted }
   }
+}
+
+fn Ledger.add_unexplained(edit self, bulletin: Bulletin, cases: Int) {
+  if cases == 0 { return }
+  @total += cases
+  @unassigned += cases
+  @changes.push(change_in(bulletin, :unexplained, none, cases))
 }
 
 fn change_in(bulletin: Bulletin, kind: Kind, week: WeekNumber?, cases: Int) -> Change {
