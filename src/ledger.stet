@@ -206,8 +206,8 @@ fn Ledger.post(edit self, bulletin: Bulletin, row: Row?, earlier: [Bulletin]) {
   )
 
   claim @total_week == if row is none { old @total_week } else { bulletin.week.number }
-  spec rise = if row is some(printed) { rise_from(old @total, printed) } else { 0 }
-  claim @has_fallen == (rise < 0 or (rise == 0 and old @has_fallen))
+  spec moved = if row is some(printed) { rise_from(old @total, printed) } else { 0 }
+  claim @has_fallen == (moved < 0 or (moved == 0 and old @has_fallen))
 
   // Each earlier week gets exactly the corrections that name it.
   claim every number in 1..bulletin.week.number {
@@ -248,30 +248,57 @@ fn Ledger.post(edit self, bulletin: Bulletin, row: Row?, earlier: [Bulletin]) {
   }
 
   current = bulletin.week.number
-  gap = @gap_before(current, printed.footnotes)
-  is_in_doubt = @contradicts_later_copy(printed, bulletin, earlier)
+  rise = @rise_to(printed)
+  figure = @own_figure(bulletin, printed, earlier)
   @apply_all(bulletin, printed.footnotes)
-  rest = printed.total - @total
-  figure = if printed.footnotes.has(:still_missing(current)) {
-    Figure.no_report
-  } else if is_in_doubt {
-    Figure.unseparated
-  } else {
-    own_figure(rest, gap, @has_fallen)
-  }
-
   @figures.push(figure)
   if figure is :reported(cases) {
     @total += cases
     @changes.push(change_in(bulletin, :new, current, cases))
   } else {
-    @add_unexplained(bulletin, rest)
+    @add_unexplained(bulletin, rise)
   }
 
   // A fall in any week, even one marked N, may leave the total too low until it next moves.
-  if rest != 0 { @has_fallen = rest < 0 }
+  if rise != 0 { @has_fallen = rise < 0 }
   @has_total = true
   @total_week = current
+}
+
+// The change in the total that the row's footnotes don't explain. A fall is negative.
+fn Ledger.rise_to(self, row: Row) -> Int {
+  row.total - @total - row.footnotes.sum(note => Int(note.cases()))
+}
+
+// Decides whether a row's own week gets a count. It goes by the earlier weeks as they stand before
+// the row's footnotes are applied.
+fn Ledger.own_figure(self, bulletin: Bulletin, row: Row, earlier: [Bulletin]) -> Figure {
+  proved require @figures.size == bulletin.week.number - 1
+
+  current = bulletin.week.number
+  if row.footnotes.has(:still_missing(current)) { return :no_report }
+
+  // A lost bulletin may have had corrections in either direction, so even no rise shows nothing.
+  first_silent = (@total_week else 0) + 1
+  for number in first_silent..current {
+    if @figures[number - 1] is :no_bulletin { return :unseparated }
+  }
+
+  if @contradicts_later_copy(row, bulletin, earlier) { return :unseparated }
+
+  // A total that fell may have been too low, so the next rise may only be making that up.
+  rise = @rise_to(row)
+  if rise == 0 { return :reported(0) }
+  if rise < 0 or @has_fallen { return :unseparated }
+
+  // The rise may hold a silent week's cases, unless a footnote gives its count or rules it out.
+  for number in first_silent..current {
+    is_accounted_for =
+      row.footnotes.any(note => note is :late(named, _) | :still_missing(named) and named == number)
+    if not is_accounted_for { return :unseparated }
+  }
+
+  :reported(rise)
 }
 
 // A row that does wasn't built on the copy, so the change in its total isn't its week's count.
@@ -286,44 +313,6 @@ fn Ledger.contradicts_later_copy(self, row: Row, bulletin: Bulletin, earlier: [B
       other.week.number == number and other.reissued is some(day) and day > bulletin.issued()
     })
   })
-}
-
-// What lies between a district's previous total and this one.
-type Gap =
-  | accounted_for  // No weeks, or only those that a footnote gives a count for or rules out.
-  | silent_weeks   // Their cases may be in this total.
-  | lost_bulletin  // So may its cases, and its corrections in either direction.
-
-fn Ledger.gap_before(self, current: WeekNumber, footnotes: [Footnote]) -> Gap {
-  proved require @figures.size == current - 1
-  spec first = (@total_week else 0) + 1
-  claim (result is :lost_bulletin)
-    == any number in first..current { @figures[number - 1] is :no_bulletin }
-  claim result is :lost_bulletin
-    or (result is :accounted_for)
-      == every number in first..current { accounts_for(footnotes, number) }
-
-  var gap = Gap.accounted_for
-  for number in (@total_week else 0) + 1..current {
-    if @figures[number - 1] is :no_bulletin { return :lost_bulletin }
-    if not footnotes.any(
-      note => note is :late(named, _) | :still_missing(named) and named == number
-    ) {
-      gap = :silent_weeks
-    }
-  }
-
-  gap
-}
-
-// What the change in the total that no footnote explains says of the bulletin's own week. A total
-// that fell may have been too low, so the next rise may only be making that up.
-fn own_figure(rest: Int, gap: Gap, has_fallen: Bool) -> Figure {
-  match gap {
-    :accounted_for | :silent_weeks if rest == 0 => :reported(0)
-    :accounted_for if rest > 0 and not has_fallen => :reported(rest)
-    else => :unseparated
-  }
 }
 
 fn Ledger.apply_all(edit self, bulletin: Bulletin, footnotes: [Footnote]) {
