@@ -132,19 +132,25 @@ pub fn parse(contents: [u8]) -> Bulletin {
   published = lines.published()
     else fail lines.at(3).malformed("expected Published: and a date such as 2026-02-19")
   if published <= covered.sunday { fail lines.at(3).malformed("its week hadn't ended by then") }
-  reissued = lines.reissued()
-  is_copy = reissued is not none or lines.at(4).text.starts_with("Reissued:")
-  if is_copy and (reissued else published) <= published {
-    fail lines.at(4).malformed("expected Reissued: and a date later than {published}")
-  }
+  reissued = parse_reissued(lines, published)
 
-  columns_at = if is_copy { 5 } else { 4 }
+  columns_at = if reissued is none { 4 } else { 5 }
   if lines.at(columns_at).columns() != ["District", "Total", "Notes"] {
     fail lines.at(columns_at).malformed("expected the columns District, Total and Notes")
   }
 
   (rows, last_year_rows) = parse_body(lines, columns_at + 1, covered)
   Bulletin { disease, week: covered, published, reissued, rows, last_year_rows }
+}
+
+// Returns none for a first issue, which has no such line.
+fn parse_reissued(lines: Lines, published: Date) -> Date? {
+  line = lines.at(4)
+  match lines.reissued() {
+    some(day) if day > published => day
+    none if not line.text.starts_with("Reissued:") => none
+    else => fail line.malformed("expected Reissued: and a date later than {published}")
+  }
 }
 
 // A line that isn't blank, without the spaces around it.
@@ -183,7 +189,8 @@ fn Line.columns(self) -> List<Str> {
   @text.split_text("  ").map(cell => cell.trim_chars(" ")).filter(cell => not cell.is_empty())
 }
 
-const heading_start = "Revised totals for "
+const heading_words = "Revised totals"
+const heading_start = "{heading_words} for "
 
 fn Line.is_heading(self) -> Bool { @text.starts_with(heading_start) and @columns().size == 1 }
 
@@ -294,7 +301,10 @@ fn parse_last_year(
   rows
 }
 
-// With two tables, a footnote's week can't be checked until a row shows which year it's in.
+// `parse_row` checks the week of each footnote that a row uses, and that's all that the claims
+// need. The check here only decides which fault is named: a wrong week comes before any fault in a
+// row or a later footnote, even if no row is marked with it. That takes `only_table`, since with
+// two tables only a row can show which year a footnote is for.
 fn parse_definitions(lines: [Line], only_table: Table?) -> Map<Text, Definition> {
   var definitions = Map<Text, Definition>()
   for line in lines {
@@ -346,8 +356,8 @@ fn parse_row(line: Line, table: Table, edit definitions: Map<Text, Definition>) 
   claim if succeeds { names_weeks_once(result.1) }
 
   // With an extra space, last year's heading would pass for a row.
-  if line.text.lower_ascii().starts_with("revised totals") {
-    fail line.malformed("a district's name can't begin with Revised totals")
+  if line.text.starts_with_no_case_ascii(heading_words) {
+    fail line.malformed("a district's name can't begin with {heading_words}")
   }
 
   (district, printed, marks) = match line.columns() {
