@@ -1,7 +1,7 @@
 // The bulletins that had come out by some date. Every table is worked out from an Archive
 // alone, so this is the one place where a later bulletin has to be kept out.
 import time { Date }
-import ./bulletin { Bulletin }
+import ./bulletin { Bulletin, Rows }
 import ./old_module { OldModule, Totals }
 
 // With no date, it takes every bulletin. `bulletins` has each week's latest issue, for the tables.
@@ -169,57 +169,36 @@ fn check_totals(parsed: Bulletin, contents: [u8]) {
     fail Conflict { problem: "the old reader refuses it: {e.reason}" }
   }
 
-  if disputed_district(parsed, old_totals.this_year) is some(district) {
+  if disputed_district(parsed.rows, old_totals.this_year) is some(district) {
     fail Conflict { problem: "the old reader disagrees about the total for {district}" }
   }
 
-  if disputed_revision(parsed, old_totals.last_year) is some(district) {
+  if disputed_district(parsed.last_year_rows, old_totals.last_year) is some(district) {
     fail Conflict { problem: "the old reader disagrees about last year's total for {district}" }
   }
 }
 
 spec fn agree(parsed: Bulletin, old_totals: Totals) -> Bool {
-  agree_on_this_year(parsed, old_totals.this_year)
-    and agree_on_last_year(parsed, old_totals.last_year)
+  agree_on_table(parsed.rows, old_totals.this_year)
+    and agree_on_table(parsed.last_year_rows, old_totals.last_year)
 }
 
-spec fn agree_on_this_year(parsed: Bulletin, old_totals: Map<Text, Int?>) -> Bool {
-  (every district, row in parsed.rows {
+spec fn agree_on_table(rows: Rows, old_totals: Map<Text, Int?>) -> Bool {
+  (every district, row in rows {
     old_totals.has(district) and old_totals[district] == row?.total
-  }) and every district, _ in old_totals { parsed.rows.has(district) }
+  }) and every district, _ in old_totals { rows.has(district) }
 }
 
-spec fn agree_on_last_year(parsed: Bulletin, old_totals: Map<Text, Int>) -> Bool {
-  (every district, row in parsed.last_year_rows {
-    old_totals.has(district) and old_totals[district] == row.total
-  }) and every district, _ in old_totals { parsed.last_year_rows.has(district) }
-}
+fn disputed_district(rows: Rows, old_totals: Map<Text, Int?>) -> Text? {
+  claim (result is none) == agree_on_table(rows, old_totals)
 
-fn disputed_district(parsed: Bulletin, old_totals: Map<Text, Int?>) -> Text? {
-  claim (result is none) == agree_on_this_year(parsed, old_totals)
-
-  for district, row in parsed.rows {
+  for district, row in rows {
     old_total = old_totals.get(district) else return district
     if old_total != row?.total { return district }
   }
 
   for district, _ in old_totals {
-    if not parsed.rows.has(district) { return district }
-  }
-
-  none
-}
-
-fn disputed_revision(parsed: Bulletin, old_totals: Map<Text, Int>) -> Text? {
-  claim (result is none) == agree_on_last_year(parsed, old_totals)
-
-  for district, row in parsed.last_year_rows {
-    old_total = old_totals.get(district) else return district
-    if old_total != row.total { return district }
-  }
-
-  for district, _ in old_totals {
-    if not parsed.last_year_rows.has(district) { return district }
+    if not rows.has(district) { return district }
   }
 
   none

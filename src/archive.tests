@@ -122,7 +122,7 @@ test "a copy's Published date has to be in order" {
 fn when_old_reader_says(
   text: Str,
   this_year: [(Text, Int?)],
-  last_year: [(Text, Int)] = [],
+  last_year: [(Text, Int?)] = [],
 ) -> Text {
   OldModule.read_totals.answer_next(Totals {
     this_year: Map.of_pairs(this_year),
@@ -155,6 +155,7 @@ test "the old reader has to agree about last year's totals too, year by year" {
   expect when_old_reader_says(revising, [("A", 3)], [("B", 0), ("A", 40)]) == "2026-W01"
   expect when_old_reader_says(revising, [("A", 3)], [("A", 3), ("B", 0)]) == "{refusal} A"
   expect when_old_reader_says(revising, [("A", 3)], [("A", 40)]) == "{refusal} B"
+  expect when_old_reader_says(revising, [("A", 3)], [("A", 40), ("B", none)]) == "{refusal} B"
   expect when_old_reader_says(revising, [("A", 3)], []) == "{refusal} A"
   expect when_old_reader_says(revising, [("A", 3)], [("A", 40), ("B", 0), ("X", 1)])
     == "{refusal} X"

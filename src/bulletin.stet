@@ -31,22 +31,23 @@ pub fn Footnote.cases(self) -> Amount {
 // A district's total for the year so far, and the footnotes that are marked on it.
 pub data Row { total: Count, footnotes: List<Footnote> = [] }
 
-// A district that's listed as having sent nothing has none for its row. `last_year_rows` is the
-// table of revised totals, and is empty if there isn't one. Only a corrected copy has `reissued`.
+// One table, by district. A district that's listed as having sent nothing has none for its row.
+pub type Rows = Map<Text, Row?>
+
+// `last_year_rows` is the table of revised totals, and is empty if there isn't one. Only a
+// corrected copy has `reissued`.
 pub type Bulletin {
   pub readonly disease: Text,
   pub readonly week: Week,
   pub readonly published: Date,
   pub readonly reissued: Date?,
-  pub readonly rows: Map<Text, Row?>,
-  pub readonly last_year_rows: Map<Text, Row>,
+  pub readonly rows: Rows,
+  pub readonly last_year_rows: Rows,
 } where week.sunday < published
   claim if @reissued is some(day) { day > @published }
   claim every _, row in @rows { row_looks_back(row, @week.number) }
   claim every _, row in @rows { names_weeks_once(row) }
-  claim every _, row in @last_year_rows {
-    @week.year > 0 and stays_within(row, weeks_in(@week.year - 1)) and names_weeks_once(row)
-  }
+  claim every _, row in @last_year_rows { can_revise(row, @week.year - 1) }
 
 // The day that this issue came out. A copy's `published` is that of the first issue.
 pub fn Bulletin.issued(self) -> Date { @reissued else @published }
@@ -70,6 +71,14 @@ pub spec fn row_looks_back(row: Row?, current: Int) -> Bool {
 
 pub spec fn stays_within(row: Row, last_week: Int) -> Bool {
   every note in row.footnotes { (note.week() else 0) <= last_week }
+}
+
+// A revised total is never `..`, and its footnotes name weeks that its year had.
+spec fn can_revise(row: Row?, year: Int) -> Bool {
+  row is some(printed)
+    and 0 <= year <= 9999
+    and stays_within(printed, weeks_in(year))
+    and names_weeks_once(row)
 }
 
 // No row says two things about one week, so the order of its footnotes doesn't matter.
@@ -204,6 +213,11 @@ spec fn suits(footnote: Footnote, table: Table) -> Bool {
   }
 }
 
+spec fn belongs_in(row: Row?, table: Table) -> Bool {
+  printed = row else return table is :own(_)
+  every note in printed.footnotes { suits(note, table) }
+}
+
 type Definition { line: Line, footnote: Footnote, is_used: Bool = false }
 
 fn Definition.check_week(self, table: Table) {
@@ -221,7 +235,7 @@ fn Definition.check_week(self, table: Table) {
   }
 }
 
-fn parse_body(lines: Lines, start: Size, covered: Week) -> (Map<Text, Row?>, Map<Text, Row>) {
+fn parse_body(lines: Lines, start: Size, covered: Week) -> (Rows, Rows) {
   claim if succeeds {
     every _, row in result.0 {
       row_looks_back(row, covered.number) and names_weeks_once(row)
@@ -229,9 +243,7 @@ fn parse_body(lines: Lines, start: Size, covered: Week) -> (Map<Text, Row?>, Map
   }
 
   claim if succeeds {
-    every _, row in result.1 {
-      covered.year > 0 and stays_within(row, weeks_in(covered.year - 1)) and names_weeks_once(row)
-    }
+    every _, row in result.1 { can_revise(row, covered.year - 1) }
   }
 
   body = lines.all[start..]
@@ -244,17 +256,11 @@ fn parse_body(lines: Lines, start: Size, covered: Week) -> (Map<Text, Row?>, Map
   own = Table.own(covered.number)
   only_table = if heading is none { own } else { none }
   var definitions = parse_definitions(body[divider + 1..end], only_table)
-  var rows = Map<Text, Row?>()
-  for line in body[..heading else divider] {
-    (district, row) = parse_row(line, own, edit definitions)
-    if rows.has(district) { fail line.malformed("{district} is listed twice") }
-    rows[district] = row
-  }
-
+  rows = parse_table(body[..heading else divider], own, edit definitions)
   last_year_rows = if heading is some(at) {
     parse_last_year(body[at], body[at + 1..divider], covered.year, edit definitions)
   } else {
-    Map<Text, Row>()
+    Rows()
   }
 
   // A mark that was lost in copying would turn a correction into new cases.
@@ -270,11 +276,9 @@ fn parse_last_year(
   lines: [Line],
   this_year: time.Year,
   edit definitions: Map<Text, Definition>,
-) -> Map<Text, Row> {
+) -> Rows {
   claim if succeeds {
-    every _, row in result {
-      this_year > 0 and stays_within(row, weeks_in(this_year - 1)) and names_weeks_once(row)
-    }
+    every _, row in result { can_revise(row, this_year - 1) }
   }
 
   if this_year == 0 or heading.after(heading_start) != (this_year - 1).zero_pad(4) {
@@ -285,15 +289,22 @@ fn parse_last_year(
     fail heading.malformed("there are no revised totals under this")
   }
 
-  table = Table.last_year(weeks_in(this_year - 1))
-  var rows = Map<Text, Row>()
+  parse_table(lines, :last_year(weeks_in(this_year - 1)), edit definitions)
+}
+
+fn parse_table(lines: [Line], table: Table, edit definitions: Map<Text, Definition>) -> Rows {
+  claim if succeeds {
+    every _, row in result { belongs_in(row, table) and names_weeks_once(row) }
+  }
+
+  var rows = Rows()
   for line in lines {
     if line.is_heading() {
       fail line.malformed("there's already a table of revised totals")
     }
 
-    (district, some(row)) = parse_row(line, table, edit definitions)
-      else fail line.malformed("a revised total can't be ..")
+    (district, row) = parse_row(line, table, edit definitions)
+    if row is none and table is :last_year(_) { fail line.malformed("a revised total can't be ..") }
     if rows.has(district) { fail line.malformed("{district} is listed twice") }
     rows[district] = row
   }

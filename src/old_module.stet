@@ -20,7 +20,7 @@ pub Report is csv.Csv
 pub data Document { name: Text, text: Text }
 
 // A bulletin's two tables. A district that sent nothing has none.
-pub data Totals { this_year: Map<Text, Int?>, last_year: Map<Text, Int> }
+pub data Totals { this_year: Map<Text, Int?>, last_year: Map<Text, Int?> }
 
 // The Python module's reason for refusing its input.
 pub data Rejected { reason: Text }

@@ -32,7 +32,7 @@ pub fn totals(archive: Archive) -> Text {
         "{bulletin.published}",
         district,
         "last_year",
-        "{row.total}",
+        cell(row?.total),
       ])
     }
   }
