@@ -42,34 +42,40 @@ fn code_text(code: Code?, current: Int) -> Text? {
   }
 }
 
+// A bulletin's lines so far.
+type Draft { rows: Text = "", footnotes: Text = "" }
+
+fn Draft.add_row(edit self, district: Str, total: Int, mark: Str, code: Text?) {
+  if code is some(text) {
+    @rows.add("{district}  {total}  {mark}\n")
+    @footnotes.add("{mark}  {text}\n")
+  } else {
+    @rows.add("{district}  {total}\n")
+  }
+}
+
 fn text_of(index: Int, issue: Issue) -> Text {
   week = week_at(index)
-  var rows = "", footnotes = ""
+  var draft = Draft {}
   for (district, listing) in [("north", issue.north), ("south", issue.south)] {
-    if listing is :silent { rows.add("{district}  ..\n") }
-    :total(total, code) = listing else continue
-    if code_text(code, week.number) is some(text) {
-      rows.add("{district}  {total}  {district}\n")
-      footnotes.add("{district}  {text}\n")
-    } else {
-      rows.add("{district}  {total}\n")
+    match listing {
+      :unlisted => {}
+      :silent => draft.rows.add("{district}  ..\n")
+      :total(total, code) => draft.add_row(district, total, district, code_text(code, week.number))
     }
+  }
+
+  if issue.north_last_year is not none or issue.south_last_year is not none {
+    draft.rows.add("Revised totals for {week.year - 1}\n")
   }
 
   // These name weeks 1 to 7, the last of which never has a bulletin.
-  var revised = ""
   for (district, drawn) in [("north", issue.north_last_year), ("south", issue.south_last_year)] {
     revision = drawn else continue
-    if code_text(revision.code, 7) is some(text) {
-      revised.add("{district}  {revision.total}  old{district}\n")
-      footnotes.add("old{district}  {text}\n")
-    } else {
-      revised.add("{district}  {revision.total}\n")
-    }
+    draft.add_row(district, revision.total, "old{district}", code_text(revision.code, 7))
   }
 
-  if not revised.is_empty() { rows.add("Revised totals for {week.year - 1}\n{revised}") }
-  printed("{week}", "{date_at(index, issue.is_postponed)}", rows, footnotes)
+  printed("{week}", "{date_at(index, issue.is_postponed)}", draft.rows, draft.footnotes)
 }
 
 fn archive_of(issues: [Issue], as_of: Date? = none) -> Archive {
