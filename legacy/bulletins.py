@@ -162,7 +162,11 @@ def write_bulletins(disease, reports):
 
 
 def read_totals(text):
-    """Returns each district's printed total, or None if it sent nothing. Footnotes are ignored."""
+    """Returns each district's printed total, or None if it sent nothing. Footnotes are ignored.
+
+    This is the old reader's interface, and leaves out last year's table. The command needs both
+    tables, so it calls `read_tables`.
+    """
     return read_tables(text)[0]
 
 

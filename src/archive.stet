@@ -114,7 +114,7 @@ pub fn Archive.add(edit self, contents: [u8]) {
 
   // None gets in until the old reader has given the same totals for the same text.
   claim if not identical(self, old self) {
-    any OldModule.read_totals(text) returned totals {
+    any OldModule.read_tables(text) returned totals {
       text == contents.utf8_lossy()
         and bulletin.parse(contents) returns parsed
         and agree(parsed, totals)
@@ -155,17 +155,17 @@ fn Archive.keep(edit self, take new: Bulletin) {
 
 fn check_totals(parsed: Bulletin, contents: [u8]) {
   claim if succeeds {
-    any OldModule.read_totals(text) returned totals {
+    any OldModule.read_tables(text) returned totals {
       text == contents.utf8_lossy() and agree(parsed, totals)
     }
   }
 
   claim if fails {
-    OldModule.read_totals failed
-      or any OldModule.read_totals(_) returned totals { not agree(parsed, totals) }
+    OldModule.read_tables failed
+      or any OldModule.read_tables(_) returned totals { not agree(parsed, totals) }
   }
 
-  old_totals = OldModule.read_totals(contents.utf8_lossy()) catch e {
+  old_totals = OldModule.read_tables(contents.utf8_lossy()) catch e {
     fail Conflict { problem: "the old reader refuses it: {e.reason}" }
   }
 

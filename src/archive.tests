@@ -26,7 +26,7 @@ test "a bulletin is used from the day that it's published" {
 
 test "a later bulletin has no effect, even if it's damaged or repeated" {
   expect issues_used("2026-01-14", [first, second.replace("END", ""), second, second]) == "2026-W01"
-  expect OldModule.read_totals.calls.size == 1
+  expect OldModule.read_tables.calls.size == 1
 }
 
 test "a copy is used from the day that it's reissued, in its week's place" {
@@ -39,7 +39,7 @@ test "a later copy has no effect, even if it's damaged or repeated" {
   corrected = reissued("2026-01-27", first)
   expect issues_used("2026-01-26", [corrected.replace("END", ""), first, corrected, corrected])
     == "2026-W01"
-  expect OldModule.read_totals.calls.size == 1
+  expect OldModule.read_tables.calls.size == 1
 }
 
 test "bulletins that contradict each other are refused" {
@@ -124,7 +124,7 @@ fn when_old_reader_says(
   this_year: [(Text, Int?)],
   last_year: [(Text, Int?)] = [],
 ) -> Text {
-  OldModule.read_totals.answer_next(Totals {
+  OldModule.read_tables.answer_next(Totals {
     this_year: Map.of_pairs(this_year),
     last_year: Map.of_pairs(last_year),
   })

@@ -4,7 +4,7 @@ import bulletins
 from stet import Document, Rejected, Totals
 
 
-def read_totals(text):
+def read_tables(text):
     try:
         this_year, last_year = bulletins.read_tables(text)
     except ValueError as error:

@@ -26,7 +26,7 @@ pub data Totals { this_year: Map<Text, Int?>, last_year: Map<Text, Int?> }
 pub data Rejected { reason: Text }
 
 pub port OldModule {
-  read_totals(text: Str) readonly -> Totals fails Rejected
+  read_tables(text: Str) readonly -> Totals fails Rejected
 
   write_bulletins(disease: Str, reports: [Report]) readonly -> List<Document> fails Rejected
 }
