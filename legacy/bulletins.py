@@ -177,10 +177,13 @@ def read_tables(text):
     if lines[:1] != [TITLE] or "Footnotes" not in lines:
         raise ValueError("this isn't a bulletin")
 
-    is_copy = len(lines) > 4 and lines[4].startswith("Reissued:")
-    body = lines[6 if is_copy else 5 : lines.index("Footnotes")]
-    year = re.match(r"Week: ([0-9]{4})-", lines[2]) if body else None
-    heading = year and HEADING.format(int(year[1]) - 1)
+    week_line, body = _week_line_and_body(lines[: lines.index("Footnotes")])
+    year = re.match(r"Week: ([0-9]{4})-", week_line)
+    if not year:
+        # With no year there's no heading to look for, and `_read_rows` refuses a line like one.
+        return _read_rows(body), {}
+
+    heading = HEADING.format(int(year[1]) - 1)
     if heading not in body:
         return _read_rows(body), {}
 
@@ -189,6 +192,19 @@ def read_tables(text):
     if not revised or None in revised.values():
         raise ValueError("last year's table has no rows, or a row with no total")
     return _read_rows(body[:at]), revised
+
+
+def _week_line_and_body(lines):
+    """Takes the lines above "Footnotes". The body is those under the names of the columns."""
+    match lines:
+        case [_title, _disease, week, _published, reissued, _columns, *body] if (
+            reissued.startswith("Reissued:")
+        ):
+            return week, body
+        case [_title, _disease, week, _published, _columns, *body]:
+            return week, body
+        case _:
+            return "", []
 
 
 def _read_rows(lines):

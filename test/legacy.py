@@ -139,6 +139,17 @@ class Bulletins(unittest.TestCase):
             with self.subTest(replacement), self.assertRaises(ValueError):
                 read_tables(NEW_YEAR.replace(original, replacement))
 
+    def test_a_bulletin_with_no_year_can_have_only_its_own_table(self):
+        self.assertEqual(read_tables(THIRD_WEEK.replace("2026-W03", "3")), read_tables(THIRD_WEEK))
+        with self.assertRaisesRegex(ValueError, "can't read the row 'Revised totals for 2026'"):
+            read_tables(NEW_YEAR.replace("2027-W01", "1"))
+
+    def test_a_bulletin_that_stops_above_its_rows_has_none(self):
+        top = THIRD_WEEK.splitlines()[:4] + ["Reissued: 2026-02-02", "District  Total  Notes"]
+        for size in range(1, len(top) + 1):
+            with self.subTest(size):
+                self.assertEqual(read_tables("\n".join(top[:size] + ["Footnotes"])), ({}, {}))
+
     def test_no_district_is_named_like_the_heading(self):
         for name in ["Revised totals for", "REVISED TOTALS", "revised Totalsby"]:
             with self.subTest(name):
