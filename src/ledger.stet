@@ -424,6 +424,8 @@ fn Ledger.retract(edit self, number: WeekNumber) {
 }
 
 fn Ledger.add_unexplained(edit self, bulletin: Bulletin, cases: Int) {
+  proved require @year <= bulletin.week.year <= @year + 1
+
   if cases == 0 { return }
   @total += cases
   @unassigned += cases
