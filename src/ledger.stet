@@ -68,12 +68,12 @@ pub fn Ledger.of(
 ) -> Ledger {
   proved require are_for(year, bulletins, next_year, last_week)
   claim result.year == year and result.figures.size == last_week
-  claim result.total == latest_total(district, bulletins, next_year)
-  claim result.has_total == has_any_total(district, bulletins, next_year)
+  claim result.total == total_with_next_year(district, bulletins, next_year)
+  claim result.has_total == has_total_with_next_year(district, bulletins, next_year)
 
   // A week is shown as reported exactly when the last bulletin to speak of it says that it was.
   claim every index, figure in result.figures {
-    was_reported(figure) == latest_word_is_report(district, bulletins, next_year, index + 1)
+    was_reported(figure) == is_reported_with_next_year(district, bulletins, next_year, index + 1)
   }
 
   // Each week has exactly the status and the count that the rules give it.
@@ -81,7 +81,7 @@ pub fn Ledger.of(
 
   var ledger = Ledger { year }
   for at, bulletin in bulletins {
-    invariant ledger.total == last_printed_total(district, bulletins[..at])
+    invariant ledger.total == total_in_own_year(district, bulletins[..at])
     invariant (ledger.total_week else 0) == last_total_week(district, bulletins[..at])
     invariant ledger.has_fallen == last_move_is_fall(district, bulletins[..at])
     invariant every number in (ledger.total_week else 0) + 1..=53 {
@@ -89,12 +89,12 @@ pub fn Ledger.of(
     }
 
     invariant every number in 1..=53 {
-      standing_at(ledger.figures, number) == week_standing(district, bulletins[..at], number)
+      standing_at(ledger.figures, number) == standing_in_own_year(district, bulletins[..at], number)
     }
 
     invariant every number in 1..=53 {
       (number <= ledger.figures.size and was_reported(ledger.figures[number - 1]))
-        == last_word_is_report(district, bulletins[..at], number)
+        == is_reported_in_own_year(district, bulletins[..at], number)
     }
 
     ledger.post(bulletin, bulletin.row(district), bulletins[..at])
@@ -105,7 +105,7 @@ pub fn Ledger.of(
   var previous: Row? = none
   for at, bulletin in next_year {
     invariant previous == last_revised_row(district, next_year[..at])
-    invariant ledger.has_total == has_any_total(district, bulletins, next_year[..at])
+    invariant ledger.has_total == has_total_with_next_year(district, bulletins, next_year[..at])
     invariant if previous is some(row) { ledger.has_total and ledger.total == row.total }
     invariant every number in 1..=last_week {
       if previous is some(row) and accounts_for(row.footnotes, number) {
@@ -114,15 +114,15 @@ pub fn Ledger.of(
     }
 
     invariant ledger.year == year and ledger.figures.size == last_week
-    invariant ledger.total == latest_total(district, bulletins, next_year[..at])
+    invariant ledger.total == total_with_next_year(district, bulletins, next_year[..at])
     invariant every number in 1..=last_week {
       standing_at(ledger.figures, number)
-        == latest_standing(district, bulletins, next_year[..at], number)
+        == standing_with_next_year(district, bulletins, next_year[..at], number)
     }
 
     invariant every number in 1..=last_week {
       was_reported(ledger.figures[number - 1])
-        == latest_word_is_report(district, bulletins, next_year[..at], number)
+        == is_reported_with_next_year(district, bulletins, next_year[..at], number)
     }
 
     row = bulletin.last_year_row(district) else continue

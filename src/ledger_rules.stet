@@ -2,19 +2,27 @@
 // bulletins, and are kept apart from the code so that one slip can't change both.
 part of ledger
 
-spec fn last_printed_total(district: Str, bulletins: [Bulletin]) -> Int {
+spec fn total_in_own_year(district: Str, bulletins: [Bulletin]) -> Int {
   last = bulletins.last() else return 0
-  last.row(district)?.total else last_printed_total(district, bulletins[..bulletins.size - 1])
+  last.row(district)?.total else total_in_own_year(district, bulletins[..bulletins.size - 1])
 }
 
 // The last total in next year's tables of revised totals, or else the year's own last one.
-pub spec fn latest_total(district: Str, bulletins: [Bulletin], next_year: [Bulletin]) -> Int {
-  last = next_year.last() else return last_printed_total(district, bulletins)
+pub spec fn total_with_next_year(
+  district: Str,
+  bulletins: [Bulletin],
+  next_year: [Bulletin],
+) -> Int {
+  last = next_year.last() else return total_in_own_year(district, bulletins)
   last.last_year_row(district)?.total
-    else latest_total(district, bulletins, next_year[..next_year.size - 1])
+    else total_with_next_year(district, bulletins, next_year[..next_year.size - 1])
 }
 
-spec fn has_any_total(district: Str, bulletins: [Bulletin], next_year: [Bulletin]) -> Bool {
+spec fn has_total_with_next_year(
+  district: Str,
+  bulletins: [Bulletin],
+  next_year: [Bulletin],
+) -> Bool {
   (any bulletin in bulletins { bulletin.row(district) is not none })
     or any bulletin in next_year { bulletin.last_year_row(district) is not none }
 }
@@ -44,25 +52,25 @@ spec fn denies_report(row: Row?, number: Int) -> Bool {
 }
 
 // The last bulletin to say whether a district reported for a week is the one to believe.
-spec fn last_word_is_report(district: Str, bulletins: [Bulletin], number: Int) -> Bool {
+spec fn is_reported_in_own_year(district: Str, bulletins: [Bulletin], number: Int) -> Bool {
   last = bulletins.last() else return false
   if denies_report(last.row(district), number) { return false }
   shows_report(last, last.row(district), number)
-    or last_word_is_report(district, bulletins[..bulletins.size - 1], number)
+    or is_reported_in_own_year(district, bulletins[..bulletins.size - 1], number)
 }
 
 // A revised total is no report for any week, though its footnotes can show one or deny one.
-spec fn latest_word_is_report(
+spec fn is_reported_with_next_year(
   district: Str,
   bulletins: [Bulletin],
   next_year: [Bulletin],
   number: Int,
 ) -> Bool {
-  last = next_year.last() else return last_word_is_report(district, bulletins, number)
+  last = next_year.last() else return is_reported_in_own_year(district, bulletins, number)
   row = last.last_year_row(district)
   if denies_report(row, number) { return false }
   (row is some(printed) and has_late_report(printed.footnotes, number))
-    or latest_word_is_report(district, bulletins, next_year[..next_year.size - 1], number)
+    or is_reported_with_next_year(district, bulletins, next_year[..next_year.size - 1], number)
 }
 
 spec fn was_reported(figure: Figure) -> Bool { figure is :reported(_) | :unseparated }
@@ -127,7 +135,7 @@ spec fn last_move_is_fall(district: Str, bulletins: [Bulletin]) -> Bool {
   last = bulletins.last() else return false
   earlier = bulletins[..bulletins.size - 1]
   row = last.row(district) else return last_move_is_fall(district, earlier)
-  rise = rise_from(last_printed_total(district, earlier), row)
+  rise = rise_from(total_in_own_year(district, earlier), row)
   rise < 0 or (rise == 0 and last_move_is_fall(district, earlier))
 }
 
@@ -218,23 +226,23 @@ spec fn has_week(bulletins: [Bulletin], number: Int) -> Bool {
 }
 
 // What a year's bulletins say of one week: what its own bulletin did, with each later correction.
-spec fn week_standing(district: Str, bulletins: [Bulletin], number: Int) -> Standing {
+spec fn standing_in_own_year(district: Str, bulletins: [Bulletin], number: Int) -> Standing {
   last = bulletins.last() else return :no_bulletin
   earlier = bulletins[..bulletins.size - 1]
   row = last.row(district)
   if number > last.week.number { return :no_bulletin }
   if number < last.week.number {
-    return corrected_by_row(week_standing(district, earlier, number), number, row)
+    return corrected_by_row(standing_in_own_year(district, earlier, number), number, row)
   }
 
   since = last_total_week(district, earlier)
   is_any_lost = any between in since + 1..number { not has_week(earlier, between) }
-  total = last_printed_total(district, earlier)
+  total = total_in_own_year(district, earlier)
   has_fallen = last_move_is_fall(district, earlier)
   is_outdated = row is some(printed) and any note in printed.footnotes {
     note.week() is some(named)
       and has_later_copy(earlier, named, last)
-      and contradicts(note, week_standing(district, earlier, named))
+      and contradicts(note, standing_in_own_year(district, earlier, named))
   }
 
   own_standing(row, last.week.number, total, since, is_any_lost, has_fallen, is_outdated)
@@ -256,15 +264,15 @@ spec fn reprints(row: Row?, previous: Row?) -> Bool {
 }
 
 // What the year's own bulletins said of a week, with each of next year's corrections.
-spec fn latest_standing(
+spec fn standing_with_next_year(
   district: Str,
   bulletins: [Bulletin],
   next_year: [Bulletin],
   number: Int,
 ) -> Standing {
-  last = next_year.last() else return week_standing(district, bulletins, number)
+  last = next_year.last() else return standing_in_own_year(district, bulletins, number)
   earlier = next_year[..next_year.size - 1]
-  was = latest_standing(district, bulletins, earlier, number)
+  was = standing_with_next_year(district, bulletins, earlier, number)
   row = last.last_year_row(district)
   if reprints(row, last_revised_row(district, earlier)) { return was }
   corrected_by_row(was, number, row)
@@ -282,7 +290,7 @@ pub spec fn follows_rules(
   next_year: [Bulletin],
 ) -> Bool {
   figures.size >= (bulletins.last()?.week.number else 0) and every index, figure in figures {
-    standing(figure) == latest_standing(district, bulletins, next_year, index + 1)
+    standing(figure) == standing_with_next_year(district, bulletins, next_year, index + 1)
   }
 }
 

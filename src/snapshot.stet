@@ -12,7 +12,7 @@ pub data Account { year: Year, district: Text, ledger: Ledger }
 pub fn accounts(archive: Archive) -> List<Account> {
   claim every account in result {
     account.ledger.figures.sum(figure => figure.cases() else 0) + account.ledger.unassigned
-      == ledger.latest_total(
+      == ledger.total_with_next_year(
         account.district,
         archive.bulletins.filter(bulletin => bulletin.week.year == account.year),
         archive.bulletins.filter(bulletin => bulletin.week.year == account.year + 1),
@@ -131,7 +131,8 @@ fn accounts_for_year(
     account.year == year
       and account.ledger.year == year
       and account.ledger.figures.size == last_week
-      and account.ledger.total == ledger.latest_total(account.district, bulletins, next_year)
+      and account.ledger.total
+        == ledger.total_with_next_year(account.district, bulletins, next_year)
       and ledger.follows_rules(account.ledger.figures, account.district, bulletins, next_year)
   }
 
