@@ -189,21 +189,8 @@ fn Ledger.post(edit self, bulletin: Bulletin, row: Row?, earlier: [Bulletin]) {
 
   // The bulletin's own week is reported or unseparated exactly as the rules say.
   spec since = old @total_week else 0
-  spec is_any_lost = any number in since + 1..bulletin.week.number {
-    standing_at(old @figures, number) is :no_bulletin
-  }
-
-  spec is_outdated =
-    row is some(printed) and is_outdated_by(earlier, old @figures, printed, bulletin)
-  claim standing(@figures[@figures.size - 1]) == own_standing(
-    row,
-    bulletin.week.number,
-    old @total,
-    since,
-    is_any_lost,
-    old @has_fallen,
-    is_outdated,
-  )
+  claim standing(@figures[@figures.size - 1])
+    == own_standing(row, bulletin.week.number, (old self).lead_up(bulletin, row, earlier))
 
   claim @total_week == if row is none { old @total_week } else { bulletin.week.number }
   spec moved = if row is some(printed) { rise_from(old @total, printed) } else { 0 }
@@ -303,7 +290,8 @@ fn Ledger.own_figure(self, bulletin: Bulletin, row: Row, earlier: [Bulletin]) ->
 
 // A row that does wasn't built on the copy, so the change in its total isn't its week's count.
 fn Ledger.contradicts_later_copy(self, row: Row, bulletin: Bulletin, earlier: [Bulletin]) -> Bool {
-  claim result == is_outdated_by(earlier, @figures, row, bulletin)
+  claim result
+    == contradicts_later_copy(row, bulletin, earlier, @figures.map(figure => standing(figure)))
 
   row.footnotes.any(note => {
     number = note.week() else return false

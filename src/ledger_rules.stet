@@ -157,40 +157,59 @@ spec fn has_later_copy(earlier: [Bulletin], number: Int, bulletin: Bulletin) -> 
   }
 }
 
-// Whether one of a row's footnotes contradicts the figure for a week that has a later copy.
-spec fn is_outdated_by(
-  earlier: [Bulletin],
-  figures: [Figure],
-  row: Row,
+// Whether one of a row's footnotes contradicts a week that has a later copy. `weeks` has
+// each one as it stood before the row, from week 1 on.
+spec fn contradicts_later_copy(
+  row: Row?,
   bulletin: Bulletin,
+  earlier: [Bulletin],
+  weeks: [Standing],
 ) -> Bool {
-  any note in row.footnotes {
+  row is some(printed) and any note in printed.footnotes {
     note.week() is some(named)
       and has_later_copy(earlier, named, bulletin)
-      and contradicts(note, standing_at(figures, named))
+      and contradicts(note, weeks.get(named - 1) else :no_bulletin)
   }
 }
 
-// What a row says of its own week. The district's previous total was `total`, in week `since`, and
-// `is_any_lost` says whether a bulletin is missing between the two. A row `is_outdated` if one of
-// its footnotes contradicts a later copy.
-spec fn own_standing(
-  row: Row?,
-  current: WeekNumber,
-  total: Int,
-  since: Int,
-  is_any_lost: Bool,
-  has_fallen: Bool,
-  is_outdated: Bool,
-) -> Standing {
+// What has led up to a row, as far as its own week depends on that.
+spec data LeadUp {
+  total: Int,                    // The district's previous total, or 0.
+  total_week: Int,               // The week of that total, or 0.
+  has_lost_bulletin: Bool,       // Whether a bulletin since then is missing.
+  has_fallen: Bool,              // Whether no rise has followed an unexplained fall.
+  contradicts_later_copy: Bool,  // Whether one of the row's footnotes does.
+}
+
+// What a row says of its own week.
+spec fn own_standing(row: Row?, current: WeekNumber, lead_up: LeadUp) -> Standing {
   printed = row else return :no_report
   if printed.footnotes.has(:still_missing(current)) { return :no_report }
-  if is_any_lost or is_outdated { return :unseparated }
+  if lead_up.has_lost_bulletin or lead_up.contradicts_later_copy { return :unseparated }
 
-  rise = rise_from(total, printed)
-  is_all_its_own = not has_fallen
-    and every number in since + 1..current { accounts_for(printed.footnotes, number) }
+  rise = rise_from(lead_up.total, printed)
+  is_all_its_own = not lead_up.has_fallen
+    and every number in lead_up.total_week + 1..current { accounts_for(printed.footnotes, number) }
   if rise == 0 or (rise > 0 and is_all_its_own) { :reported(rise) } else { :unseparated }
+}
+
+// The lead-up as a ledger has kept it. `standing_in_own_year` finds it from the bulletins alone.
+spec fn Ledger.lead_up(self, bulletin: Bulletin, row: Row?, earlier: [Bulletin]) -> LeadUp {
+  total_week = @total_week else 0
+  LeadUp {
+    total: @total,
+    total_week,
+    has_lost_bulletin: any number in total_week + 1..bulletin.week.number {
+      standing_at(@figures, number) is :no_bulletin
+    },
+    has_fallen: @has_fallen,
+    contradicts_later_copy: contradicts_later_copy(
+      row,
+      bulletin,
+      earlier,
+      @figures.map(figure => standing(figure)),
+    ),
+  }
 }
 
 // What a footnote makes of week `number`.
@@ -235,17 +254,19 @@ spec fn standing_in_own_year(district: Str, bulletins: [Bulletin], number: Int) 
     return corrected_by_row(standing_in_own_year(district, earlier, number), number, row)
   }
 
-  since = last_total_week(district, earlier)
-  is_any_lost = any between in since + 1..number { not has_week(earlier, between) }
-  total = total_in_own_year(district, earlier)
-  has_fallen = last_move_is_fall(district, earlier)
-  is_outdated = row is some(printed) and any note in printed.footnotes {
-    note.week() is some(named)
-      and has_later_copy(earlier, named, last)
-      and contradicts(note, standing_in_own_year(district, earlier, named))
-  }
-
-  own_standing(row, last.week.number, total, since, is_any_lost, has_fallen, is_outdated)
+  total_week = last_total_week(district, earlier)
+  own_standing(row, last.week.number, LeadUp {
+    total: total_in_own_year(district, earlier),
+    total_week,
+    has_lost_bulletin: any between in total_week + 1..number { not has_week(earlier, between) },
+    has_fallen: last_move_is_fall(district, earlier),
+    contradicts_later_copy: contradicts_later_copy(
+      row,
+      last,
+      earlier,
+      range_list(1, 54).map(named => standing_in_own_year(district, earlier, named)),
+    ),
+  })
 }
 
 spec fn last_revised_row(district: Str, next_year: [Bulletin]) -> Row? {
