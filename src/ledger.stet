@@ -177,41 +177,28 @@ fn Ledger.revise(edit self, bulletin: Bulletin, row: Row) {
 fn Ledger.post(edit self, bulletin: Bulletin, row: Row?, earlier: [Bulletin]) {
   proved require bulletin.week.year == @year and @figures.size < bulletin.week.number
   proved require row_looks_back(row, bulletin.week.number) and names_weeks_once(row)
-  claim @figures.size == bulletin.week.number
-  claim @total == (row?.total else old @total)
-  claim @year == old @year and @has_total == (old @has_total or row is not none)
-  claim every number in 1..=53 {
-    (number <= @figures.size and was_reported(@figures[number - 1]))
-      == (not denies_report(row, number)
-        and ((number <= old @figures.size and was_reported((old @figures)[number - 1]))
-          or shows_report(bulletin, row, number)))
-  }
 
-  // The bulletin's own week is reported or unseparated exactly as the rules say.
-  spec since = old @total_week else 0
+  // These say exactly what's kept for the next row, and what becomes of each week.
+  spec moved = if row is some(printed) { rise_from(old @total, printed) } else { 0 }
+  claim @figures.size == bulletin.week.number
+  claim @year == old @year and @has_total == (old @has_total or row is not none)
+  claim @total == (row?.total else old @total)
+  claim @total_week == if row is none { old @total_week } else { bulletin.week.number }
+  claim @has_fallen == (moved < 0 or (moved == 0 and old @has_fallen))
   claim standing(@figures[@figures.size - 1])
     == own_standing(row, bulletin.week.number, (old self).lead_up(bulletin, row, earlier))
-
-  claim @total_week == if row is none { old @total_week } else { bulletin.week.number }
-  spec moved = if row is some(printed) { rise_from(old @total, printed) } else { 0 }
-  claim @has_fallen == (moved < 0 or (moved == 0 and old @has_fallen))
-
-  // Each earlier week gets exactly the corrections that name it.
   claim every number in 1..bulletin.week.number {
     standing_at(@figures, number)
       == corrected_by_row(standing_at(old @figures, number), number, row)
   }
 
-  // No footnote's cases are counted as new.
-  claim if row is some(printed) and @figures[@figures.size - 1] is :reported(cases) {
-    cases == printed.total - old @total - printed.footnotes.sum(note => footnoted_cases(note))
-  }
-
-  // A week is never given cases that could belong to an earlier one that had no total.
-  claim if @figures[@figures.size - 1] is :reported(cases) and cases > 0 {
-    every number in since + 1..bulletin.week.number {
-      row is some(printed) and any note in printed.footnotes { note.week() == number }
-    }
+  // The last two check the weeks from another side, to catch a slip that the code shares with
+  // `own_standing` or `corrected_by_row`. A week has a report if one was shown and isn't denied.
+  claim every number in 1..=53 {
+    (number <= @figures.size and was_reported(@figures[number - 1]))
+      == (not denies_report(row, number)
+        and ((number <= old @figures.size and was_reported((old @figures)[number - 1]))
+          or shows_report(bulletin, row, number)))
   }
 
   // An earlier week changes only if a footnote names it.
@@ -220,28 +207,19 @@ fn Ledger.post(edit self, bulletin: Bulletin, row: Row?, earlier: [Bulletin]) {
       or (row is some(printed) and any note in printed.footnotes { note.week() == index + 1 })
   }
 
-  // A total that hasn't moved since last week is a report of zero.
-  claim if old @total_week == bulletin.week.number - 1
-      and row is some(printed)
-      and printed.total == old @total
-      and printed.footnotes.is_empty() {
-    @figures[@figures.size - 1] == :reported(0)
-  }
-
   @figures.grow_to(bulletin.week.number - 1, :no_bulletin)
   some(printed) = row else {
     @figures.push(:no_report)
     return
   }
 
-  current = bulletin.week.number
   rise = @rise_to(printed)
   figure = @own_figure(bulletin, printed, earlier)
   @apply_all(bulletin, printed.footnotes)
   @figures.push(figure)
   if figure is :reported(cases) {
     @total += cases
-    @changes.push(change_in(bulletin, :new, current, cases))
+    @changes.push(change_in(bulletin, :new, bulletin.week.number, cases))
   } else {
     @add_unexplained(bulletin, rise)
   }
@@ -249,7 +227,7 @@ fn Ledger.post(edit self, bulletin: Bulletin, row: Row?, earlier: [Bulletin]) {
   // A fall in any week, even one marked N, may leave the total too low until it next moves.
   if rise != 0 { @has_fallen = rise < 0 }
   @has_total = true
-  @total_week = current
+  @total_week = bulletin.week.number
 }
 
 // The change in the total that the row's footnotes don't explain. A fall is negative.
@@ -261,6 +239,30 @@ fn Ledger.rise_to(self, row: Row) -> Int {
 // the row's footnotes are applied.
 fn Ledger.own_figure(self, bulletin: Bulletin, row: Row, earlier: [Bulletin]) -> Figure {
   proved require @figures.size == bulletin.week.number - 1
+
+  // This is the exact claim, and covers every case below.
+  claim standing(result)
+    == own_standing(row, bulletin.week.number, @lead_up(bulletin, row, earlier))
+
+  // The other three check it from another side, without `own_standing`. No footnote's cases are
+  // counted as new.
+  claim if result is :reported(cases) {
+    cases == row.total - @total - row.footnotes.sum(note => footnoted_cases(note))
+  }
+
+  // A week is never given cases that could belong to an earlier one that had no total.
+  claim if result is :reported(cases) and cases > 0 {
+    every number in (@total_week else 0) + 1..bulletin.week.number {
+      any note in row.footnotes { note.week() == number }
+    }
+  }
+
+  // A total that hasn't moved since last week is a report of zero.
+  claim if @total_week == bulletin.week.number - 1
+      and row.total == @total
+      and row.footnotes.is_empty() {
+    result == :reported(0)
+  }
 
   current = bulletin.week.number
   if row.footnotes.has(:still_missing(current)) { return :no_report }
@@ -288,7 +290,8 @@ fn Ledger.own_figure(self, bulletin: Bulletin, row: Row, earlier: [Bulletin]) ->
   :reported(rise)
 }
 
-// A row that does wasn't built on the copy, so the change in its total isn't its week's count.
+// A row that contradicts one wasn't built on the copy, so the change in its total isn't its week's
+// count.
 fn Ledger.contradicts_later_copy(self, row: Row, bulletin: Bulletin, earlier: [Bulletin]) -> Bool {
   claim result
     == contradicts_later_copy(row, bulletin, earlier, @figures.map(figure => standing(figure)))
