@@ -10,25 +10,7 @@ pub data Account { year: Year, district: Text, ledger: Ledger }
 // Has an account for each district in each year that lists it, by year and then by name. A row in
 // a table of revised totals lists its district in the year revised.
 pub fn accounts(archive: Archive) -> List<Account> {
-  claim every account in result {
-    account.ledger.figures.sum(figure => figure.cases() else 0) + account.ledger.unassigned
-      == ledger.total_with_next_year(
-        account.district,
-        archive.bulletins.filter(bulletin => bulletin.week.year == account.year),
-        archive.bulletins.filter(bulletin => bulletin.week.year == account.year + 1),
-      )
-  }
-
-  claim every account in result {
-    account.ledger.year == account.year
-      and ledger.follows_rules(
-        account.ledger.figures,
-        account.district,
-        archive.bulletins.filter(bulletin => bulletin.week.year == account.year),
-        archive.bulletins.filter(bulletin => bulletin.week.year == account.year + 1),
-      )
-  }
-
+  claim every account in result { is_drawn_from(account, archive.bulletins) }
   claim every account in result { ends_when_it_should(account, archive.bulletins) }
 
   claim every bulletin in archive.bulletins {
@@ -39,15 +21,6 @@ pub fn accounts(archive: Archive) -> List<Account> {
     every district, _ in bulletin.last_year_rows {
       has_account(result, bulletin.week.year - 1, district)
     }
-  }
-
-  // A revision of last year doesn't list its district this year, nor the other way round.
-  claim every account in result {
-    is_listed(
-      account.district,
-      archive.bulletins.filter(bulletin => bulletin.week.year == account.year),
-      archive.bulletins.filter(bulletin => bulletin.week.year == account.year + 1),
-    )
   }
 
   // A district that was in twice would have its cases counted twice.
@@ -74,8 +47,8 @@ pub fn accounts(archive: Archive) -> List<Account> {
     bulletins = by_year.get(year) else []
     next_year = by_year.get(year + 1) else []
     proof year_is_in_week_order(archive.bulletins, year)
-    prove identical(bulletins, archive.bulletins.filter(bulletin => bulletin.week.year == year))
-    prove identical(next_year, archive.bulletins.filter(bulletin => bulletin.week.year == year + 1))
+    prove identical(bulletins, in_year(archive.bulletins, year))
+    prove identical(next_year, in_year(archive.bulletins, year + 1))
     prove ledger.in_week_order(bulletins)
     last_week = if year < latest.year { week.weeks_in(year) } else { latest.number }
     all.append(accounts_for_year(year, bulletins, next_year, last_week))
@@ -84,12 +57,28 @@ pub fn accounts(archive: Archive) -> List<Account> {
   all
 }
 
+spec fn in_year(bulletins: [Bulletin], year: Int) -> [Bulletin] {
+  bulletins.filter(bulletin => bulletin.week.year == year)
+}
+
+// Whether the district is listed for the year, its cases add up to its latest total, and each week
+// follows the rules. A revision of last year doesn't list it this year, nor the other way round.
+spec fn is_drawn_from(account: Account, all: [Bulletin]) -> Bool {
+  bulletins = in_year(all, account.year)
+  next_year = in_year(all, account.year + 1)
+  cases = account.ledger.figures.sum(figure => figure.cases() else 0) + account.ledger.unassigned
+  is_listed(account.district, bulletins, next_year)
+    and account.ledger.year == account.year
+    and cases == ledger.total_with_next_year(account.district, bulletins, next_year)
+    and ledger.follows_rules(account.ledger.figures, account.district, bulletins, next_year)
+}
+
 proof fn year_is_in_week_order(bulletins: [Bulletin], year: Year) {
   require every later, second in bulletins {
     every first in bulletins[..later] { first.week.is_before(second.week) }
   }
 
-  claim ledger.in_week_order(bulletins.filter(bulletin => bulletin.week.year == year))
+  claim ledger.in_week_order(in_year(bulletins, year))
 
   if bulletins.size > 0 { year_is_in_week_order(bulletins[..bulletins.size - 1], year) }
 }
