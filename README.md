@@ -1,16 +1,13 @@
 # Weekly Bulletin Revision Reader
 
-Disease bulletins print each district's total for the year so far, with footnotes that revise
-earlier weeks. This command separates the new counts from the corrections, and recovers the weekly
-numbers as they stood on any date, so that a forecast can be tested without hindsight.
+This command is for epidemiologists who want to test a forecast without hindsight. Disease bulletins
+print each district's total for the year so far, with footnotes that revise earlier weeks. The
+command separates the new cases from the corrections, and recovers the weekly counts as they stood
+on any date.
 
-legacy/bulletins.py is the older Python module. It writes bulletins and reads their totals, and its
-first lines describe their layout and footnote codes. Those are this project's own, so real
-bulletins would need another parser. The command has its own reader, and refuses any bulletin whose
-totals the two read differently.
-
-## Running it
-Building needs Python 3.11 and a C compiler. Keep tmp/main.foreign beside the program.
+## Taking a snapshot
+You need Stet, Python 3.11 and a C compiler. From the top of the project, these commands build the
+program, make four sample bulletins, and show what was known on 15 January 2026:
 
     stet build
     tmp/main write examples/measles.csv --disease Measles --out tmp/measles
@@ -29,46 +26,8 @@ On that day, Brook End hadn't reported week 2, and Carrow had reported zero:
     2026,Carrow,2,reported,0
     2026,Carrow,,unassigned,0
 
-Four commands read a folder of one disease's bulletins (its .txt files) and print CSV. With
-`--as-of DATE` they use only those published on or before that day. The exit code is 1 for input
-that's damaged or contradictory, and 2 for a wrong option or a file that can't be read or written.
-
-A bulletin may revise last year in a second table, between its rows and its footnotes:
-
-    Revised totals for 2026
-    Ashford      49  a,b
-    Brook End    14  c
-
-Each row restates a district's whole total for last year, and its footnotes name that year's weeks.
-Any change that they don't explain is unassigned. A revision counts from its bulletin's date. A
-row with the same total and footnotes as the district's previous revised row for that year is a
-reprint, whatever the marks and their order, unless their cases add up to 0. It changes nothing, and
-only `totals` lists it.
-
-So that a mistyped heading can't pass for a row, no district's name may begin with `Revised totals`,
-in capitals or small letters. `write` refuses such a name too.
-
-A corrected copy of a bulletin can sit in the folder beside the first issue, or without it. It
-repeats that issue's week and date, and adds the later day that it came out:
-
-    Week: 2026-W02
-    Published: 2026-01-15
-    Reissued: 2026-01-27
-
-The copy replaces the whole first issue in all four tables, and of several copies the latest wins.
-With `--as-of`, it does so from the day that it was reissued, so earlier tables keep the misprint.
-It keeps its week's place, and the `published` column, the delays and the check that weeks are dated
-in order go by `Published:`. A replaced issue is still checked. Two issues for a week are refused if
-their `Published:` dates differ, if they have the same `Reissued:` date, or if neither has one.
-
-A bulletin that came out on an earlier day than a copy may have a footnote that contradicts the
-count of the copy's week: an L or an N for a week that has cases, or an R that would make it
-negative. That row wasn't built on the copy, so its own week is `unseparated`, unless it's marked N.
-
-**`snapshot`** lists weekly counts. A district's `cases` for a year add up to the latest total
-printed for that year, in either table. The latest year in use ends at its latest bulletin, and each
-earlier one runs to its last ISO week, 52 or 53. But a year with no bulletin and no revision lists
-no district, so it has no rows, and nothing flags the gap.
+Without `--as-of`, you get the counts with every correction so far. Each row has one of these
+statuses:
 
 | Status | Meaning |
 |-|-|
@@ -78,14 +37,56 @@ no district, so it has no rows, and nothing flags the gap.
 | `unseparated` | The district reported, but this week's share of the change in its total can't be told. |
 | `unassigned` | Not a week: the part of the total that can't be put in any. |
 
-**`totals`** lists every printed total, which was the old reader's job. A bulletin's revised totals
-come after its own, with the status `last_year`.
+A district's `cases` for a year add up to the latest total printed for that year. The latest year in
+use ends at its latest bulletin, and each earlier one runs to its last ISO week, 52 or 53.
+
+The exit code is 1 for input that's damaged or contradictory, and 2 for a wrong option or a file
+that can't be read or written. If you move the program, keep tmp/main.foreign beside it.
+
+## What a bulletin looks like
+A folder holds one disease's bulletins, each in a .txt file. This is the sample's third one,
+tmp/measles/2026-W03.txt:
+
+    WEEKLY DISEASE BULLETIN
+    Disease: Measles
+    Week: 2026-W03
+    Published: 2026-01-22
+
+    District   Total  Notes
+    Ashford       26  a
+    Brook End     13  b
+    Carrow        ..
+
+    Footnotes
+    a  R W02 +3
+    b  L W02 5
+    END
+
+Two or more spaces separate the columns, and `..` means that the district sent nothing. A footnote's
+cases are part of the total that it's marked on. Ashford's total has risen from 11 to 26, so week 2
+gains 3 cases and week 3 has the other 12. There are four codes:
+
+| Code | Meaning |
+|-|-|
+| `L W02 5` | This is a late report. Week 2 had 5 cases, and had no count until now. |
+| `R W02 +3` | This is a revision. Week 2 had 3 more cases than was reported. |
+| `U -1` | This correction belongs to no stated week. |
+| `N W02` | There's still no report for week 2. This code may name the bulletin's own week. |
+
+The layout and the codes are this project's own, so real bulletins would need another parser. They
+come from legacy/bulletins.py, the older Python module that writes bulletins and reads their totals.
+The command has its own reader, and refuses any bulletin whose totals the two read differently.
+
+## The other tables
+Three more commands read a folder and print CSV. Like `snapshot`, they take `--as-of DATE`, and then
+use only the bulletins that were published on or before that day.
+
+**`totals`** lists every printed total, which was the old reader's job.
 
 **`changes`** lists each change in a total, with its bulletin and its week. The kinds `new`, `late`
 and `revised` go to that week. The rest are unassigned: `undated` footnotes, `unplaceable` ones that
 don't fit their week, `unexplained` rises or falls, and `retracted` counts, whose week a later
-footnote said had no report. An L footnote says that of a week whose count is 0. A revision of
-last year is listed under that year.
+footnote said had no report. An L footnote says that of a week whose count is 0.
 
 **`delays`** shows how late the cases appeared, as in `tmp/main delays tmp/measles`:
 
@@ -103,19 +104,65 @@ bulletin is missing. `unknown` has the unassigned cases. `percent_known` is the 
 assigned cases, so it passes 100 if some were withdrawn later. It isn't adjusted for recent weeks,
 whose corrections are still to come.
 
-**`write`** has Python print bulletins from made-up counts. Each row is what a district sent for one
-`bulletin`. The first `cases` for a `week` are its count, and later ones are added to it. Leave
-`week` empty for an undated correction, or `cases` empty just to list a district. `published`
-defaults to the Thursday after the bulletin's week, or the previous bulletin's date if that's later.
-The column `for_year` is optional. If it's the year before `year`, the row revises that year, and
+## Making bulletins
+**`write`** has Python print bulletins from a CSV file of made-up counts. The sample's file,
+examples/measles.csv, begins like this:
+
+    year,bulletin,district,week,cases,published
+    2026,1,Ashford,1,4,
+    2026,1,Brook End,1,2,
+
+Each row is what a district sent for one `bulletin`. The first `cases` for a `week` are its count,
+and later ones are added to it. Leave `week` empty for an undated correction, or `cases` empty just
+to list a district. `published` defaults to the Thursday after the bulletin's week, or the previous
+bulletin's date if that's later.
+
+You may add the column `for_year`. If it's the year before `year`, the row revises that year, and
 `week` is one of its weeks. Such a row needs `cases`, and a district that the counts list in last
 year's own bulletins. Any other column is ignored, even a misspelt `for_year`.
 
-It goes ahead only if the folder, with the new bulletins in it, could be read without `--as-of`.
+`write` goes ahead only if the folder, with the new bulletins in it, could be read without `--as-of`.
 Otherwise it writes nothing, and fails as reading that folder would, so the file that it names may
 be one of the new ones. A bulletin that's already there with the same name and text is left alone,
 which lets a second run finish an interrupted one. The count that it prints is of the files that
 this run made.
+
+## Revisions of last year
+A bulletin may revise last year in a second table, between its rows and its footnotes:
+
+    Revised totals for 2026
+    Ashford      49  a,b
+    Brook End    14  c
+
+Each row restates a district's whole total for last year, and its footnotes name that year's weeks.
+Any change that they don't explain is unassigned. A revision counts from its bulletin's date, and
+the year's counts then add up to the revised total. `changes` lists it under the year revised, and
+`totals` lists it after the bulletin's own rows, with the status `last_year`.
+
+A row is a reprint if it has the same total and footnotes as the district's previous revised row for
+that year, whatever the marks and their order, unless their cases add up to 0. A reprint changes
+nothing, and only `totals` lists it.
+
+So that a mistyped heading can't pass for a row, no district's name may begin with `Revised totals`,
+in capitals or small letters. `write` refuses such a name too.
+
+## Corrected copies
+A corrected copy of a bulletin can sit in the folder beside the first issue, or without it. It
+repeats that issue's week and date, and adds the later day that it came out:
+
+    Week: 2026-W02
+    Published: 2026-01-15
+    Reissued: 2026-01-27
+
+The copy replaces the whole first issue in all four tables, and of several copies the latest wins.
+With `--as-of`, it does so from the day that it was reissued, so earlier tables keep the misprint.
+It keeps its week's place, and the `published` column, the delays and the check that weeks are dated
+in order go by `Published:`. A replaced issue is still checked. Two issues for a week are refused if
+their `Published:` dates differ, if they have the same `Reissued:` date, or if neither has one.
+
+A bulletin that came out on an earlier day than a copy may have a footnote that contradicts the
+count of the copy's week: an L or an N for a week that has cases, or an R that would make it
+negative. That row wasn't built on the copy, so its own week is `unseparated`, unless it's marked N.
 
 ## Before you rely on the numbers
 - A week keeps its status though a missing later bulletin may have corrected it. The only signs are
@@ -131,6 +178,8 @@ this run made.
 - A new spelling is a new district, whose first total is unassigned, so the year's cases so far are
   under both names. A district has rows only in a year whose bulletins list it, or for which the
   next year's revise its total.
+- A year with no bulletin and no revision lists no district, so it has no rows, and nothing flags
+  the gap.
 - The tables are for programs, so names go out unaltered. A spreadsheet would run a district named
   `=A1` as a formula.
 - A bulletin can revise last year only in its second table, and no earlier year at all. One with
@@ -156,9 +205,11 @@ this run made.
   looks just like the table of a folder that ends earlier.
 
 ## What's proved
-Which bulletins a table uses:
-- It uses only the folder that you named. No .txt file there is passed over, unless it's hidden or
-  dated after `--as-of`.
+Stet's prover shows that the statements in these three lists hold for every input.
+
+These are about which bulletins a table uses:
+- A table uses only the folder that you named. No .txt file there is passed over, unless it's hidden
+  or dated after `--as-of`.
 - A bulletin published after `--as-of`, or a copy reissued after it, has no effect, even if it's
   damaged below its dates. But a file whose `Published:` line is unreadable or out of place stops
   every table, however late it came out.
@@ -169,7 +220,7 @@ Which bulletins a table uses:
   A week's issues share that date, and came out on different days. A bulletin that the parser
   accepts is refused only if it would break that, or if the old reader refuses it or disagrees.
 
-The numbers behind `snapshot`, `changes` and `delays`:
+These are about the numbers behind `snapshot`, `changes` and `delays`:
 - A district has one set of weekly counts for each year that lists it, in that year's bulletins or
   the next year's revised totals, and for no other. The set has each week of the year once, except
   that the latest year ends at its latest bulletin.
@@ -193,7 +244,7 @@ The numbers behind `snapshot`, `changes` and `delays`:
   - One of the row's footnotes contradicts the count of a week whose copy came out on a later day.
 - The changes that are assigned to a week add up to its count, and the others to what's unassigned.
 
-What `write` does to your files:
+These are about what `write` does to your files:
 - It saves nothing, and doesn't succeed, until the folder and the bulletins that it saves have
   passed the checks above together, with no `--as-of`.
 - If it refuses the input, it has saved nothing. A disk error or an interruption can still leave
@@ -207,7 +258,8 @@ names an earlier week (under a revised total, one that last year had), no row na
 and a copy is dated after its first issue. They don't rule out a panic: indexes and arithmetic that
 the compiler can't show to be safe are checked at run time, as are Python's answers.
 
-**Only tested** are:
+## What's only tested
+Tests cover these parts, and no proof does:
 - Reading a bulletin's text and the command line, and all of the Python.
 - Which years have 53 weeks, for every year from 0 to 9999.
 - The delays, and the exact kind, bulletin and date that each change is listed under. So too that a
