@@ -24,9 +24,9 @@
 ### Counts
 - A footnote in either table is `unplaceable` if it revises a week with no count, would make a count
   negative, or is a late report for a week that has cases or is `unseparated`.
-- An N footnote makes a week that looked reported `no_report` from then on. The week no longer
-  counts in the delays, and an L footnote can fill it. An L for a week that stands at 0 acts as an N
-  and then that L, even if the L is for 0 or the week was revised down to 0.
+- In either table, an N footnote makes a week that looked reported `no_report` from then on. The
+  week no longer counts in the delays, and an L footnote can fill it. An L for a week that stands at
+  0 acts as an N and then that L, even if the L is for 0 or the week was revised down to 0.
 - If a row's N footnote names its own week, whatever its footnotes don't explain is `unexplained`.
   That still counts as a fall, or as the first rise after one.
 - A district that a bulletin leaves out of its own table is treated as having sent nothing. Leaving

@@ -121,11 +121,11 @@ You may add the column `for_year`. If it's the year before `year`, the row revis
 `week` is one of its weeks. Such a row needs `cases`, and a district that the counts list in last
 year's own bulletins. Any other column is ignored, even a misspelt `for_year`.
 
-`write` goes ahead only if the folder, with the new bulletins in it, could be read without `--as-of`.
-Otherwise it writes nothing, and fails as reading that folder would, so the file that it names may
-be one of the new ones. A bulletin that's already there with the same name and text is left alone,
-which lets a second run finish an interrupted one. The count that it prints is of the files that
-this run made.
+`write` goes ahead only if the folder, with the new bulletins in it, could be read without
+`--as-of`. Otherwise it writes nothing, and fails as reading that folder would, so the file that it
+names may be one of the new ones. A bulletin that's already there with the same name and text is
+left alone, which lets a second run finish an interrupted one. The count that it prints is of the
+files that this run made.
 
 ## Revisions of last year
 A bulletin may revise last year in a second table, between its rows and its footnotes:
@@ -205,7 +205,7 @@ negative. That row wasn't built on the copy, so its own week is `unseparated`, u
   looks just like the table of a folder that ends earlier.
 
 ## What's proved
-Stet's prover shows that the statements in these three lists hold for every input.
+The statements in these three lists are proved, within the limits that are given after them.
 
 These are about which bulletins a table uses:
 - A table uses only the folder that you named. No .txt file there is passed over, unless it's hidden
